@@ -1,0 +1,64 @@
+// The square of cells that a wall is painted on.
+
+pub const side = 60
+pub const cell_count = side * side
+pub const cell_centimeters = 2
+
+// Cells are numbered row by row, from the top left.
+pub type Cell = Int where 0 <= it < cell_count
+
+// The number of a row or a column.
+pub type Line = Int where 0 <= it < side
+
+// These are in clockwise order.
+pub table Direction | dx: Int | dy: Int {
+  up                | 0       | -1
+  right             | 1       | 0
+  down              | 0       | 1
+  left              | -1      | 0
+}
+
+pub fn cell_at(column: Line, row: Line) -> Cell {
+  claim column_of(result) == column and row_of(result) == row
+
+  row * side + column
+}
+
+pub fn column_of(cell: Cell) -> Line { cell % side }
+
+pub fn row_of(cell: Cell) -> Line { cell / side }
+
+// Returns none at the edge of the grid.
+pub fn neighbor(cell: Cell, direction: Direction) -> Cell? {
+  spec column = column_of(cell) + direction.dx
+  spec row = row_of(cell) + direction.dy
+  claim (result is not none) == (0 <= column < side and 0 <= row < side)
+  claim if result is some(next) { column_of(next) == column and row_of(next) == row }
+
+  match direction {
+    :up if cell >= side => cell - side
+    :down if cell < cell_count - side => cell + side
+    :left if column_of(cell) > 0 => cell - 1
+    :right if column_of(cell) < side - 1 => cell + 1
+    else => none
+  }
+}
+
+// A rectangle of cells, with its edges included.
+pub data Block { left: Line, top: Line, right: Line, bottom: Line }
+
+// Returns the smallest block that has both cells.
+pub fn Block.between(a: Cell, b: Cell) -> Block {
+  claim result.has(a) and result.has(b)
+
+  Block {
+    left: min(column_of(a), column_of(b)),
+    top: min(row_of(a), row_of(b)),
+    right: max(column_of(a), column_of(b)),
+    bottom: max(row_of(a), row_of(b)),
+  }
+}
+
+pub fn Block.has(self, cell: Cell) -> Bool {
+  @left <= column_of(cell) <= @right and @top <= row_of(cell) <= @bottom
+}

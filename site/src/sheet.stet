@@ -1,0 +1,51 @@
+// A painted slice through a wall.
+import ./grid { Block, Cell, Direction, Line, cell_count, neighbor }
+import ./materials { Material }
+
+type Cells = List<Material> where it.size == cell_count
+
+pub type Sheet { cells: Cells }
+
+pub fn Sheet.filled(material: Material) -> Sheet {
+  Sheet { cells: List.filled(cell_count, material) }
+}
+
+pub fn Sheet.at(self, cell: Cell) -> Material { @cells[cell] }
+
+// Whether the cell shares an edge with one of this material.
+pub fn Sheet.touches(self, cell: Cell, material: Material) -> Bool {
+  Direction.all.any(direction => neighbor(cell, direction) is some(next) and @at(next) == material)
+}
+
+pub fn Sheet.paint(edit self, block: Block, material: Material) {
+  claim every cell in 0..cell_count {
+    @at(cell) == if block.has(cell) { material } else { (old self).at(cell) }
+  }
+
+  for cell in 0..cell_count {
+    if block.has(cell) { @cells[cell] = material }
+  }
+}
+
+// Returns the sheet with a block painted on it. Each pair is a first and a last line.
+pub fn Sheet.plus(
+  take self,
+  material: Material,
+  columns: (Line, Line) = (0, grid.side - 1),
+  rows: (Line, Line) = (0, grid.side - 1),
+) -> Sheet {
+  @paint(Block { left: columns.0, right: columns.1, top: rows.0, bottom: rows.1 }, material)
+  self
+}
+
+// Repaints the whole piece that the cell is in. Cells that meet only at a corner aren't joined.
+pub fn Sheet.flood(edit self, start: Cell, material: Material) {
+  replaced = copy @at(start)
+  if replaced == material { return }
+  var waiting: List<Cell> = [start]
+  while waiting.pop() is some(cell) {
+    if @at(cell) != replaced { continue }
+    @cells[cell] = material
+    waiting.extend(Direction.all.filter_map(direction => neighbor(cell, direction)))
+  }
+}

@@ -1,0 +1,26 @@
+import ./grid { cell_at }
+
+fn count(sheet: Sheet, material: Material) -> Int { sheet.cells.count(it => it == material) }
+
+test "a block is painted whichever way it was dragged" {
+  var sheet = Sheet.filled(:room)
+  sheet.paint(Block.between(cell_at(9, 2), cell_at(5, 4)), :brick)
+  expect count(sheet, :brick) == 15
+  expect sheet.at(cell_at(5, 2)) == :brick and sheet.at(cell_at(9, 4)) == :brick
+}
+
+test "the end of a row doesn't touch the start of the next" {
+  sheet = Sheet.filled(:brick).plus(:room, columns: (0, 0))
+  expect sheet.touches(cell_at(1, 7), :room)
+  expect not sheet.touches(cell_at(59, 7), :room)
+}
+
+test "a flood fills one piece, and doesn't cross a corner" {
+  var sheet = Sheet.filled(:room)
+    .plus(:brick, columns: (0, 2), rows: (0, 2))
+    .plus(:brick, columns: (3, 4), rows: (3, 4))
+  sheet.flood(cell_at(1, 1), :timber)
+  expect (count(sheet, :timber), count(sheet, :brick)) == (9, 4)
+  sheet.flood(cell_at(1, 1), :timber)
+  expect count(sheet, :timber) == 9
+}
