@@ -1,0 +1,69 @@
+// A temperature for every cell of a sheet.
+import ./conduction { conductance, resistance }
+import ./grid { Cell, Direction, cell_count, neighbor }
+import ./materials { Material }
+import ./sheet { Sheet }
+import ./weather { Weather }
+
+pub type Field { pub readonly sheet: Sheet, pub readonly weather: Weather, temperatures: List<F64> }
+  claim @temperatures.size == cell_count
+  // No cell is warmer than the warmest air, or colder than the coldest.
+  claim every temperature in @temperatures { is_between_airs(temperature, @weather) }
+
+pub spec fn is_between_airs(temperature: F64, weather: Weather) -> Bool {
+  weather.outdoor <= temperature <= weather.indoor
+    or weather.indoor <= temperature <= weather.outdoor
+}
+
+// A cell's chill is how far it is from the room's temperature, at 0, to the outdoor one, at 1.
+// The chills are only a proposal. Whether they're steady is judged afterward, on the temperatures
+// that are kept here, so holding those within bounds can't hide a bad answer.
+pub fn Field.new(take sheet: Sheet, weather: Weather, chills: [F64]) -> Field {
+  require chills.size == cell_count
+  claim result.sheet == old sheet and result.weather == weather
+
+  temperatures = List.filled_by(cell_count, cell => chilled(sheet.at(cell), chills[cell], weather))
+  Field { sheet, weather, temperatures }
+}
+
+fn chilled(material: Material, chill: F64, weather: Weather) -> F64 {
+  claim is_between_airs(result, weather)
+
+  match material {
+    :room => weather.indoor
+    :outdoors => weather.outdoor
+    else => bounded(weather.indoor + chill * (weather.outdoor - weather.indoor), weather)
+  }
+}
+
+// Rounding can take a temperature a hair past the air's. Unlike `clamp`, this also bounds a NaN.
+fn bounded(temperature: F64, weather: Weather) -> F64 {
+  claim is_between_airs(result, weather)
+  claim if is_between_airs(temperature, weather) { result == temperature }
+
+  if temperature > weather.warmest() { return weather.warmest() }
+  if temperature >= weather.coldest() { temperature } else { weather.coldest() }
+}
+
+// Returns the temperature in the middle of a cell.
+pub fn Field.at(self, cell: Cell) -> F64 {
+  claim is_between_airs(result, @weather)
+
+  @temperatures[cell]
+}
+
+// Returns the temperature on one edge of a cell. Where that meets air, it's what a thermometer on
+// the wall would read.
+pub fn Field.on_edge(self, cell: Cell, direction: Direction) -> F64 {
+  claim is_between_airs(result, @weather)
+
+  next = neighbor(cell, direction) else return @at(cell)
+  (near, far) = (resistance(@sheet.at(cell)), resistance(@sheet.at(next)))
+  bounded(@at(cell) + (@at(next) - @at(cell)) * near / (near + far), @weather)
+}
+
+// Returns the heat that leaves a cell by one edge, in W/m. It's negative if heat comes in there.
+pub fn Field.outflow(self, cell: Cell, direction: Direction) -> F64 {
+  next = neighbor(cell, direction) else return 0.0
+  conductance(@sheet.at(cell), @sheet.at(next)) * (@at(cell) - @at(next))
+}

@@ -1,0 +1,48 @@
+// The air on each side of the wall, and the moisture that the room's air holds.
+
+pub type Celsius = F64 where -50.0 <= it <= 50.0, "Enter a temperature from −50 to 50 °C."
+pub type Humidity = Int where 1 <= it <= 100, "Enter a whole number from 1 to 100."
+
+pub data Weather { indoor: Celsius, outdoor: Celsius, humidity: Humidity }
+
+// Mold can grow without any dew, once the air against a surface is this humid (ISO 13788).
+pub const mold_humidity = 80
+
+// These are the constants of the Magnus formula, for vapor over liquid water.
+const magnus_b = 17.62
+const magnus_c = 243.12
+
+pub fn Weather.coldest(self) -> F64 { min(@indoor, @outdoor) }
+
+pub fn Weather.warmest(self) -> F64 { max(@indoor, @outdoor) }
+
+pub fn Weather.dew_point(self) -> F64 {
+  claim if @humidity == 100 { result == @indoor }
+  tested claim result <= @indoor
+
+  @temperature_for(100)
+}
+
+// A surface is at risk of mold at this temperature or below.
+pub fn Weather.mold_point(self) -> F64 {
+  tested claim result > @dew_point()
+
+  @temperature_for(mold_humidity)
+}
+
+// Returns the temperature at which the room's air would have another relative humidity.
+fn Weather.temperature_for(self, humidity: Humidity) -> F64 {
+  // The formula would round, and a surface that's exactly at the dew point has to count as damp.
+  if humidity == @humidity { return @indoor }
+  exponent = (F64(@humidity) / F64(humidity)).ln() + magnus_b * @indoor / (magnus_c + @indoor)
+  magnus_c * exponent / (magnus_b - exponent)
+}
+
+// Returns the highest humidity of the room at which a surface stays above the dew point.
+pub fn Weather.highest_dry_humidity(self, surface: F64) -> Humidity? {
+  for humidity in reverse 1..=100 {
+    if surface > Weather { ..self, humidity }.dew_point() { return humidity }
+  }
+
+  none
+}

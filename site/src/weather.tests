@@ -1,0 +1,27 @@
+fn room(indoor: Celsius, humidity: Humidity) -> Weather {
+  Weather { indoor, outdoor: 0.0, humidity }
+}
+
+test "dew points match the published tables" {
+  expect room(20.0, 50).dew_point().is_near(9.3, 0.06)
+  expect room(20.0, 60).dew_point().is_near(12.0, 0.06)
+  expect room(30.0, 80).dew_point().is_near(26.2, 0.06)
+  expect room(10.0, 70).dew_point().is_near(4.8, 0.06)
+}
+
+test "mold starts at the 12.6 °C of DIN 4108-2, in a room at 20 °C and 50%" {
+  expect room(20.0, 50).mold_point().is_near(12.6, 0.06)
+}
+
+test "a more humid room has a higher dew point" (indoor: Celsius, a: Humidity, b: Humidity) {
+  expect (a < b) == (room(indoor, a).dew_point() < room(indoor, b).dew_point())
+}
+
+test "a surface stays dry until the dew point reaches it" {
+  weather = room(20.0, 70)
+  expect weather.highest_dry_humidity(9.4) == 50
+  expect weather.highest_dry_humidity(room(20.0, 50).dew_point()) == 49
+  expect weather.highest_dry_humidity(20.0) == 99
+  expect weather.highest_dry_humidity(25.0) == 100
+  expect weather.highest_dry_humidity(-45.0) is none
+}
