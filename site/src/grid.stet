@@ -44,6 +44,15 @@ pub fn neighbor(cell: Cell, direction: Direction) -> Cell? {
   }
 }
 
+pub fn cells_where(is_wanted: fn(Cell) -> Bool) -> List<Cell> {
+  var cells = List<Cell>()
+  for cell in 0..cell_count {
+    if is_wanted(cell) { cells.push(cell) }
+  }
+
+  cells
+}
+
 // A rectangle of cells, with its edges included.
 pub data Block { left: Line, top: Line, right: Line, bottom: Line }
 
