@@ -12,9 +12,9 @@ pub fn Sheet.filled(material: Material) -> Sheet {
 
 pub fn Sheet.at(self, cell: Cell) -> Material { @cells[cell] }
 
-// Whether the cell shares an edge with one of this material.
-pub fn Sheet.touches(self, cell: Cell, material: Material) -> Bool {
-  Direction.all.any(direction => neighbor(cell, direction) is some(next) and @at(next) == material)
+// Whether the cell is solid, and has this air against one of its edges.
+pub fn Sheet.faces(self, cell: Cell, direction: Direction, air: Material) -> Bool {
+  @at(cell).is_solid() and neighbor(cell, direction) is some(next) and @at(next) == air
 }
 
 pub fn Sheet.paint(edit self, block: Block, material: Material) {

@@ -11,8 +11,8 @@ test "a block is painted whichever way it was dragged" {
 
 test "the end of a row doesn't touch the start of the next" {
   sheet = Sheet.filled(:brick).plus(:room, columns: (0, 0))
-  expect sheet.touches(cell_at(1, 7), :room)
-  expect not sheet.touches(cell_at(59, 7), :room)
+  expect sheet.faces(cell_at(1, 7), :left, :room)
+  expect not sheet.faces(cell_at(59, 7), :right, :room)
 }
 
 test "a flood fills one piece, and doesn't cross a corner" {

@@ -1,0 +1,99 @@
+// What a settled field says about the room's side of the wall. The page draws every result from a
+// Report, and there's no way to make one from a field that doesn't balance.
+import ./balance { Balance }
+import ./field { Field, is_between_airs }
+import ./grid { Cell, Direction, cell_count, neighbor }
+
+// A solid cell that shares an edge with the room's air, and the temperature on that edge.
+pub data Surface { cell: Cell, temperature: F64 }
+
+pub type Report {
+  pub readonly field: Field,
+  pub readonly balance: Balance,
+  pub readonly surfaces: List<Surface>,
+  pub readonly damp: List<Cell>,
+}
+  // The heat that enters and the heat that leaves agree, within the tolerance that the page states.
+  claim (@balance.entering - @balance.leaving).abs() <= 0.001
+  claim every surface in @surfaces { is_between_airs(surface.temperature, @field.weather) }
+  // Every indoor surface cell at or below the dew point is listed just once, and no other cell is.
+  claim every cell in 0..cell_count { @damp.has(cell) == gathers_dew(@field, cell) }
+  claim @damp.size == range_list(0, cell_count).count(cell => gathers_dew(@field, cell))
+
+pub type Outcome = settled(Report) | unsettled(Balance)
+
+spec fn gathers_dew(field: Field, cell: Int) -> Bool {
+  0 <= cell < cell_count and field.sheet.at(cell).is_solid() and any direction: Direction {
+    neighbor(cell, direction) is some(next)
+      and field.sheet.at(next) == :room
+      and field.on_edge(cell, direction) <= field.weather.dew_point()
+  }
+}
+
+pub fn assess(take field: Field) -> Outcome {
+  claim (result is :settled(_)) == Balance.measure(old field).is_settled()
+  claim if result is :settled(report) {
+    identical(report.field, old field) and identical(report.balance, Balance.measure(old field))
+  }
+
+  balance = Balance.measure(field)
+  if not balance.is_settled() { return :unsettled(balance) }
+  :settled(Report { balance, surfaces: find_surfaces(field), damp: find_damp(field), field })
+}
+
+// Returns none unless that edge of the cell is an indoor surface.
+fn face_temperature(field: Field, cell: Cell, direction: Direction) -> F64? {
+  if field.sheet.faces(cell, direction, :room) { field.on_edge(cell, direction) } else { none }
+}
+
+fn surface_temperature(field: Field, cell: Cell) -> F64? {
+  claim if result is some(temperature) { is_between_airs(temperature, field.weather) }
+  claim (result is some(temperature) and temperature <= field.weather.dew_point())
+    == gathers_dew(field, cell)
+
+  Direction.all.filter_map(direction => face_temperature(field, cell, direction)).min()
+}
+
+fn find_surfaces(field: Field) -> List<Surface> {
+  var surfaces = List<Surface>()
+  for cell in 0..cell_count {
+    temperature = surface_temperature(field, cell) else continue
+    surfaces.push(Surface { cell, temperature })
+  }
+
+  surfaces
+}
+
+fn find_damp(field: Field) -> List<Cell> {
+  claim every cell in 0..cell_count { result.has(cell) == gathers_dew(field, cell) }
+  claim result.size == range_list(0, cell_count).count(cell => gathers_dew(field, cell))
+
+  dew_point = field.weather.dew_point()
+  var damp = List<Cell>()
+  for cell in 0..cell_count {
+    if surface_temperature(field, cell) is some(temperature) and temperature <= dew_point {
+      damp.push(cell)
+    }
+  }
+
+  damp
+}
+
+pub fn Outcome.report(self) -> read Report? {
+  if self is :settled(report) { report } else { none }
+}
+
+pub fn Report.coldest(self) -> Surface? {
+  claim (result is none) == @surfaces.is_empty()
+  claim if result is some(coldest) {
+    every surface in @surfaces { coldest.temperature <= surface.temperature }
+  }
+
+  @surfaces.min_by(surface => surface.temperature)
+}
+
+// Returns the surface cells that are above the dew point, but cold enough for mold.
+pub fn Report.moldy(self) -> List<Cell> {
+  (dew_point, mold_point) = (@field.weather.dew_point(), @field.weather.mold_point())
+  @surfaces.filter(it => dew_point < it.temperature <= mold_point).map(it => it.cell)
+}
