@@ -71,3 +71,9 @@ pub fn Block.between(a: Cell, b: Cell) -> Block {
 pub fn Block.has(self, cell: Cell) -> Bool {
   @left <= column_of(cell) <= @right and @top <= row_of(cell) <= @bottom
 }
+
+// Returns how many cells apart two are, in a straight line.
+pub fn distance(a: Cell, b: Cell) -> F64 {
+  (across, down) = (column_of(a) - column_of(b), row_of(a) - row_of(b))
+  F64(across * across + down * down).sqrt()
+}

@@ -89,11 +89,22 @@ pub fn Report.coldest(self) -> Surface? {
     every surface in @surfaces { coldest.temperature <= surface.temperature }
   }
 
-  @surfaces.min_by(surface => surface.temperature)
+  // In a symmetric wall, only rounding tells two spots apart. Taking the first keeps the mark
+  // still.
+  lowest = try @surfaces.min_by(surface => surface.temperature)
+  first = @surfaces.first_where(it => it.temperature.is_near(lowest.temperature, 1e-9)) else lowest
+  Surface { cell: first.cell, temperature: lowest.temperature }
 }
 
 // Returns the surface cells that are above the dew point, but cold enough for mold.
 pub fn Report.moldy(self) -> List<Cell> {
   (dew_point, mold_point) = (@field.weather.dew_point(), @field.weather.mold_point())
   @surfaces.filter(it => dew_point < it.temperature <= mold_point).map(it => it.cell)
+}
+
+// A patch buries the surface that it's laid on, so this finds what has taken that surface's place.
+pub fn Report.surface_near(self, cell: Cell) -> Surface {
+  require not @surfaces.is_empty()
+
+  @surfaces.min_by(surface => grid.distance(surface.cell, cell)) else panic("there are surfaces")
 }

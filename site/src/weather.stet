@@ -5,6 +5,8 @@ pub type Humidity = Int where 1 <= it <= 100, "Enter a whole number from 1 to 10
 
 pub data Weather { indoor: Celsius, outdoor: Celsius, humidity: Humidity }
 
+pub const cold_night = Weather { indoor: 20.0, outdoor: -5.0, humidity: 55 }
+
 // Mold can grow without any dew, once the air against a surface is this humid (ISO 13788).
 pub const mold_humidity = 80
 
