@@ -8,3 +8,13 @@ test "each tab draws its own junction" {
   tab.click("Window")
   expect tab.attribute(css("#built .made-of-glazing"), "d") == "M39 25H60v1H39z"
 }
+
+// With its films, 36 cm of brick resists 0.7575 m²·K/W, so its surface is 8.25 °C below the room.
+test "a plain wall's picture gives the temperature of its surface, and of each air" {
+  tab = open_tab("/")
+  tab.click("Your own")
+  expect tab.texts(css("#thermal text")) == ["Room 20.0 °C", "Outdoors −5.0 °C", "11.7 °C"]
+  expect tab.texts(css(".scale span")) == ["−5.0 °C", "20.0 °C"]
+  expect tab.count(css(`#thermal .moldy-cells rect[x="37.2"]`)) == 60
+  expect tab.count(css(".damp-cells rect")) == 0
+}

@@ -1,5 +1,6 @@
 // SVG paths for a sheet's materials. In every picture, a cell is one unit wide.
-import ../rules/grid { Cell, cell_at, column_of, neighbor, row_of, side }
+import ../rules/grid { Block, Cell, cell_at, column_of, neighbor, row_of, side }
+import ../rules/materials { Material }
 import ../rules/sheet { Sheet }
 
 pub data Point { x: F64, y: F64 }
@@ -44,7 +45,38 @@ pub fn borders(sheet: Sheet) -> Text {
   path
 }
 
+// Returns the middle of a clear patch of some air that has room for its name. The room's is sought
+// from the bottom right and the other from the top left, which keeps both away from the junction.
+pub fn label_place(sheet: Sheet, air: Material) -> Point? {
+  (width, height) = (20, 5)
+  for step in 0..grid.cell_count {
+    cell = if air == :room { grid.cell_count - 1 - step } else { step }
+    (left, top) = (column_of(cell), row_of(cell))
+    if left + width > side or top + height > side { continue }
+    if is_all(sheet, Block { left, top, right: left + width - 1, bottom: top + height - 1 }, air) {
+      return Point { x: F64(left) + F64(width) / 2.0, y: F64(top) + F64(height) / 2.0 }
+    }
+  }
+
+  none
+}
+
+fn is_all(sheet: Sheet, block: Block, material: Material) -> Bool {
+  for row in block.top..=block.bottom {
+    for column in block.left..=block.right {
+      if sheet.at(cell_at(column, row)) != material { return false }
+    }
+  }
+
+  true
+}
+
 expect area(cell => cell is 58..=61) == "M58 0H60v1H58zM0 1H2v1H0z"
 
 expect borders(Sheet.filled(:room).plus(:brick, columns: (0, 1), rows: (0, 0)))
   == "M2 0v1M0 1h1M1 1h1"
+
+expect label_place(Sheet.filled(:room).plus(:brick, rows: (50, 59)), :room)
+  == Point { x: 50.0, y: 47.5 }
+
+expect label_place(Sheet.filled(:room).plus(:brick, columns: (19, 40)), :room) is none

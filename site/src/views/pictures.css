@@ -1,7 +1,10 @@
 .pictures { display: grid; grid-template-columns: 1fr 1fr; gap: 1rem }
 figure { margin: 0; min-width: 0 }
 figcaption { margin-top: 0.5rem; font-size: 0.8125rem; color: var(--muted-foreground) }
-.borders { fill: none; stroke: #2b2233; stroke-width: 0.13; stroke-linecap: square }
+
+.picture { display: block; width: 100%; border-radius: 6px; background: var(--muted); box-shadow: 0 0 0 1px var(--border) }
+#built { --outline: #2b2233; --on-room: #8a5a1c; --on-outdoors: #36587f }
+#thermal { --outline: #ffffff70; --on-room: #8a5a1c; --on-outdoors: #b4bdf0 }
 
 @media (max-width: 40rem) {
   .pictures { grid-template-columns: 1fr }

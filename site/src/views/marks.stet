@@ -1,0 +1,58 @@
+// What's drawn over a picture of the wall.
+import ../drawing/shapes
+import ../rules/grid { Cell, column_of, row_of, side }
+import ../rules/report { Report, Surface }
+import ../state/climate
+import ../state/wall
+import ./units { degrees }
+
+live borders = shapes.borders(wall.sheet)
+live room_label = shapes.label_place(wall.sheet, :room)
+live outdoor_label = shapes.label_place(wall.sheet, :outdoors)
+
+pub view Outlines() {
+  <path class="borders" d={@borders}/>
+  if @room_label is some(place) {
+    <text class="air-name indoors" x={place.x} y={place.y}>
+      "Room {degrees(climate.current.indoor)}"
+    </text>
+  }
+  if @outdoor_label is some(place) {
+    <text class="air-name outdoors" x={place.x} y={place.y}>
+      "Outdoors {degrees(climate.current.outdoor)}"
+    </text>
+  }
+}
+
+pub view Moisture(report: Report) {
+  <g class="moldy-cells"><Squares cells={report.moldy()} inset={0.2}/></g>
+  <g class="damp-cells"><Squares cells={report.damp} inset={0.0}/></g>
+}
+
+// The two kinds differ in size as well as in color, for people who can't tell the colors apart.
+view Squares(cells: [Cell], inset: F64) {
+  for cell in cells {
+    <rect
+      x={F64(column_of(cell)) + inset}
+      y={F64(row_of(cell)) + inset}
+      width={1.0 - 2.0 * inset}
+      height={1.0 - 2.0 * inset}
+      rx="0.3"
+    />
+  }
+}
+
+pub view ColdSpot(surface: Surface) {
+  live spot = shapes.middle_of(surface.cell)
+
+  // The tag goes below and to the right, unless that would be off the sheet.
+  live tag_x = @spot.x + if @spot.x < F64(side) - 16.0 { 9.0 } else { -9.0 }
+  live tag_y = @spot.y + if @spot.y < F64(side) - 12.0 { 6.0 } else { -6.0 }
+
+  <g class="cold-spot">
+    <line x1={@spot.x} y1={@spot.y} x2={@tag_x} y2={@tag_y}/>
+    <circle cx={@spot.x} cy={@spot.y} r="1.8"/>
+    <rect x={@tag_x - 5.5} y={@tag_y - 1.8} width="11" height="3.6" rx="1.8"/>
+    <text x={@tag_x} y={@tag_y}>{degrees(surface.temperature)}</text>
+  </g>
+}

@@ -1,0 +1,28 @@
+// The wall as a thermal camera would see it.
+import ../drawing/bands { band_count }
+import ../drawing/shapes
+import ../rules/field { Field }
+import ../rules/weather { Weather }
+import ./units { degrees }
+
+pub view Temperatures(field: Field) {
+  <path class="room-air" d={shapes.area(cell => field.sheet.at(cell) == :room)}/>
+  <path class="outdoor-air" d={shapes.area(cell => field.sheet.at(cell) == :outdoors)}/>
+  for band, path in bands.paths(field) key band {
+    (red, green, blue) = bands.color(band)
+    <path class="band" d={path} fill="rgb({red} {green} {blue})"/>
+  }
+}
+
+pub view Scale(weather: Weather) {
+  <div class="scale">
+    <span>{degrees(weather.coldest())}</span>
+    <svg viewBox="0 0 {band_count} 1" preserveAspectRatio="none" aria-hidden="true">
+      for band in 0..band_count {
+        (red, green, blue) = bands.color(band)
+        <rect x={band} width={band_count - band} height="1" fill="rgb({red} {green} {blue})"/>
+      }
+    </svg>
+    <span>{degrees(weather.warmest())}</span>
+  </div>
+}
