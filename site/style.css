@@ -16,6 +16,7 @@ main { max-width: 92rem; margin-inline: auto; padding: 1rem clamp(1rem, 2vw, 2re
 
 .workspace { display: grid; grid-template-columns: minmax(0, 1fr) 20rem; gap: 1.75rem; margin-top: 1rem; padding: 0 }
 .bench { display: grid; grid-template-columns: minmax(0, 1fr); gap: 0.625rem; align-content: start }
+.readings { display: grid; gap: 1rem; align-content: start }
 
 @media (max-width: 62rem) {
   .workspace { grid-template-columns: minmax(0, 1fr) }

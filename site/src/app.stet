@@ -1,9 +1,12 @@
 // Cold Corner Finder shows where a wall loses heat, and where it will get damp.
 import widgets/tabs
 import ./rules/junctions { Junction }
+import ./state/results
 import ./state/wall
+import ./views/findings { Findings }
 import ./views/pictures { Pictures }
 import ./views/textures
+import ./views/weather_form { WeatherForm }
 
 view Page() {
   <main>
@@ -27,6 +30,10 @@ view Page() {
       <section class="bench" aria-label="The wall">
         <Pictures/>
       </section>
+      <aside class="readings">
+        <WeatherForm/>
+        <Findings outcome={results.outcome}/>
+      </aside>
     </tabs.Panel>
   </main>
 }

@@ -17,6 +17,17 @@ pub fn Sheet.faces(self, cell: Cell, direction: Direction, air: Material) -> Boo
   @at(cell).is_solid() and neighbor(cell, direction) is some(next) and @at(next) == air
 }
 
+// Whether the room's air meets the outdoor air anywhere, with no wall between them.
+pub fn Sheet.has_hole(self) -> Bool {
+  grid.cells_where(cell => @at(cell) == :room).any(cell => {
+    Direction.all.any(
+      direction => neighbor(cell, direction) is some(next) and @at(next) == :outdoors
+    )
+  })
+}
+
+pub fn Sheet.has(self, material: Material) -> Bool { @cells.has(material) }
+
 pub fn Sheet.paint(edit self, block: Block, material: Material) {
   claim every cell in 0..cell_count {
     @at(cell) == if block.has(cell) { material } else { (old self).at(cell) }

@@ -24,3 +24,9 @@ test "a flood fills one piece, and doesn't cross a corner" {
   sheet.flood(cell_at(1, 1), :timber)
   expect count(sheet, :timber) == 9
 }
+
+test "a wall has a hole only where the two airs share an edge" {
+  wall = Sheet.filled(:room).plus(:outdoors, columns: (0, 9)).plus(:brick, columns: (10, 10))
+  expect not wall.has_hole()
+  expect wall.plus(:room, columns: (10, 10), rows: (4, 4)).has_hole()
+}

@@ -1,9 +1,11 @@
 // The air on each side of the wall, and the moisture that the room's air holds.
+import json { Json }
 
 pub type Celsius = F64 where -50.0 <= it <= 50.0, "Enter a temperature from −50 to 50 °C."
 pub type Humidity = Int where 1 <= it <= 100, "Enter a whole number from 1 to 100."
 
 pub data Weather { indoor: Celsius, outdoor: Celsius, humidity: Humidity }
+pub Weather is Json
 
 pub const cold_night = Weather { indoor: 20.0, outdoor: -5.0, humidity: 55 }
 

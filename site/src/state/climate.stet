@@ -1,4 +1,13 @@
-// The weather that every wall is tried in.
-import ../rules/weather { cold_night }
+// The weather that every wall and version is tried in.
+import storage
+import ../rules/weather { Celsius, Humidity, cold_night }
 
-pub var current = cold_night
+live saved = storage.slot("weather", cold_night)
+
+pub live current = @saved.value
+
+pub fn set_indoor(degrees: Celsius) { @saved.change(it => it.indoor = degrees) }
+
+pub fn set_outdoor(degrees: Celsius) { @saved.change(it => it.outdoor = degrees) }
+
+pub fn set_humidity(percent: Humidity) { @saved.change(it => it.humidity = percent) }

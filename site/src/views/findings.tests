@@ -1,0 +1,66 @@
+import test_tabs { css, open_tab }
+import ../steps { enter, figures, open_plain_wall }
+
+with test_tabs
+
+test "a plain wall's figures match a sum by hand" {
+  tab = open_plain_wall()
+  expect figures(tab) == ["11.7 °C", "10.7 °C", "0 of 60", "60", "39.6 W/m"]
+  expect tab.texts(css(".headline > *"))
+    == ["No dew, but mold may grow", "No dew forms if the room's humidity is 59% or less."]
+  expect tab.is_visible("Others that risk mold (≤ 14.1 °C)")
+  expect tab.texts(css(".books span")) == [
+    "Settled",
+    "Heat enters at 39.602 W/m and leaves at 39.602 W/m. They have to agree within 0.001 W/m.",
+  ]
+}
+
+test "the damp starts just above the humidity that the page gives" {
+  tab = open_plain_wall()
+  tab.type("Humidity slider", "59")
+  expect figures(tab)[2] == "0 of 60"
+  tab.type("Humidity slider", "60")
+  expect figures(tab) == ["11.7 °C", "12.0 °C", "60 of 60", "0", "39.6 W/m"]
+  expect tab.is_visible("Damp on 60 cells")
+  expect tab.count(css(`#built .damp-cells rect[x="37"]`)) == 60
+}
+
+test "both pictures mark as many cells as are counted" {
+  tab = open_tab("/")
+  for junction in ["Corner", "Window", "Balcony", "Timber frame"] {
+    tab.click(junction)
+    marked = tab.count(css("#built .damp-cells rect"))
+    expect marked > 0 and tab.count(css("#thermal .damp-cells rect")) == marked
+    expect figures(tab)[2].starts_with("{marked} of ")
+  }
+}
+
+test "the weather is used as it's typed, and is kept after a reload" {
+  tab = open_plain_wall()
+  enter(tab, "Indoors, °C", "22.5")
+  enter(tab, "Outdoors, °C", "-12")
+  enter(tab, "Humidity in the room, %", "30")
+  tab.reload()
+  tab.click("Your own")
+  expect figures(tab) == ["11.1 °C", "4.0 °C", "0 of 60", "0", "54.7 W/m"]
+  expect tab.is_visible("The wall stays dry")
+}
+
+test "weather that's impossible or blank is turned down" {
+  tab = open_plain_wall()
+  before = figures(tab)
+  for text in ["0", "101", "55.5", ""] { enter(tab, "Humidity in the room, %", text) }
+  for text in ["-273", "68", ""] { enter(tab, "Indoors, °C", text) }
+  tab.focus("Outdoors, °C")
+  expect figures(tab) == before
+  expect tab.value("Humidity in the room, %") == "55" and tab.value("Indoors, °C") == "20"
+}
+
+test "no heat flows between equal airs, and in summer it flows inward" {
+  tab = open_plain_wall()
+  tab.type("Outdoors slider", "20")
+  expect figures(tab) == ["20.0 °C", "10.7 °C", "0 of 60", "0", "0.0 W/m"]
+  enter(tab, "Outdoors, °C", "35")
+  expect figures(tab) == ["25.0 °C", "10.7 °C", "0 of 60", "0", "23.8 W/m"]
+  expect tab.is_visible("Settled") and tab.is_visible("No dew forms however humid the room is.")
+}
