@@ -6,6 +6,21 @@ type Cells = List<Material> where it.size == cell_count
 
 pub type Sheet { cells: Cells }
 
+// A sheet is saved as a letter for each cell.
+pub Sheet is Shown, FromText {
+  fn text(self) -> Text { @cells.map(material => material.letter).utf8_lossy() }
+
+  fn read(text: Str) -> Sheet? {
+    if text.size != cell_count { return none }
+    var cells = List<Material>()
+    for letter in text.bytes {
+      cells.push(try Material.all.first_where(it => it.letter == letter))
+    }
+
+    Sheet { cells }
+  }
+}
+
 pub fn Sheet.filled(material: Material) -> Sheet {
   Sheet { cells: List.filled(cell_count, material) }
 }

@@ -30,3 +30,13 @@ test "a wall has a hole only where the two airs share an edge" {
   expect not wall.has_hole()
   expect wall.plus(:room, columns: (10, 10), rows: (4, 4)).has_hole()
 }
+
+test "a sheet reads back as it was saved" (blocks: List<(Block, Material)>) {
+  var sheet = Sheet.filled(:room)
+  for (block, material) in blocks { sheet.paint(block, material) }
+  expect Sheet.read(sheet.text()) == sheet
+}
+
+test "text of the wrong length, or with an unknown letter, isn't a sheet" {
+  expect Sheet.read("b".repeat(3599) + each("", "bb", "?", "é")) is none
+}
