@@ -1,11 +1,13 @@
 // Cold Corner Finder shows where a wall loses heat, and where it will get damp.
 import widgets/tabs
+import widgets/tooltips
 import ./rules/junctions { Junction }
 import ./state/results
 import ./state/wall
 import ./views/findings { Findings }
 import ./views/pictures { Pictures }
 import ./views/textures
+import ./views/toolbox
 import ./views/weather_form { WeatherForm }
 
 view Page() {
@@ -28,6 +30,8 @@ view Page() {
     </header>
     <tabs.Panel id="junction" class="workspace">
       <section class="bench" aria-label="The wall">
+        <toolbox.Palette/>
+        <toolbox.Tools/>
         <Pictures/>
       </section>
       <aside class="readings">
@@ -35,5 +39,6 @@ view Page() {
         <Findings outcome={results.outcome}/>
       </aside>
     </tabs.Panel>
+    <tooltips.Tooltips/>
   </main>
 }

@@ -16,3 +16,25 @@ pub fn enter(tab: BrowserTab, field: Str, text: Str) {
 
 // Returns the coldest surface, the dew point, the damp cells, the moldy ones and the heat.
 pub fn figures(tab: BrowserTab) -> List<Text> { tab.texts(css(".findings dd")) }
+
+pub fn point(tab: BrowserTab, column: Int, row: Int) {
+  tab.point_at(css("#built"), F64(column) + 0.5, F64(row) + 0.5)
+}
+
+// Presses on one cell and drags to another, without letting go.
+pub fn hold(tab: BrowserTab, from: (Int, Int), to: (Int, Int)) {
+  point(tab, from.0, from.1)
+  tab.pointer_down()
+  point(tab, to.0, to.1)
+}
+
+pub fn paint(tab: BrowserTab, material: Str, from: (Int, Int), to: (Int, Int)) {
+  tab.click(material)
+  hold(tab, from, to)
+  tab.pointer_up()
+}
+
+// Returns the path that a material is drawn with.
+pub fn shape_of(tab: BrowserTab, material: Str) -> Text {
+  tab.attribute(css("#built .made-of-{material}"), "d") else panic("it has no path")
+}

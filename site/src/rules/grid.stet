@@ -68,6 +68,10 @@ pub fn Block.between(a: Cell, b: Cell) -> Block {
   }
 }
 
+pub fn Block.width(self) -> Int { @right - @left + 1 }
+
+pub fn Block.height(self) -> Int { @bottom - @top + 1 }
+
 pub fn Block.has(self, cell: Cell) -> Bool {
   @left <= column_of(cell) <= @right and @top <= row_of(cell) <= @bottom
 }

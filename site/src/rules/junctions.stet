@@ -1,4 +1,5 @@
 // The junctions that the page starts with, each with some repairs that people often try.
+import json { Json }
 import ./sheet { Sheet }
 
 pub table Junction | label: Str     | description: Str {
@@ -8,6 +9,8 @@ pub table Junction | label: Str     | description: Str {
   frame            | "Timber frame" | "An insulated timber wall with a steel post in it, seen from above."
   own              | "Your own"     | "A plain wall, for you to turn into your own junction."
 }
+
+pub Junction is Json
 
 pub data Example { name: Text, sheet: Sheet }
 

@@ -1,8 +1,78 @@
-// The wall that's being worked on.
+// The wall that's being worked on. Each junction has its own drawing, and its own Undo.
+import json { Json }
+import storage
+import extra/undo { History }
+import ../rules/grid { Cell }
 import ../rules/junctions { Junction }
+import ../rules/sheet { Sheet }
+import ../rules/stroke { Pen, Stroke }
 
-pub var junction = Junction.corner
+// A junction that has never been painted on isn't here.
+data Drawings { sheets: Map<Junction, Sheet> = Map() }
+Drawings is Json
 
-pub live sheet = @junction.as_built()
+live chosen = storage.slot("junction", Junction.corner, area: :session)
+live drawings = storage.slot("drawings", Drawings {}, on.outside_change: forget_history())
 
-pub fn choose(chosen: Junction) { @junction = chosen }
+var histories = Map<Junction, History<Sheet>>()
+pub var stroke: Stroke? = none
+
+pub live junction = @chosen.value
+live drawn = @drawings.value.sheets.get(@junction) else @junction.as_built()
+live history = @histories.get(@junction) else History<Sheet>.new(max_steps: 100)
+
+// This includes the stroke that's under way, so that the results follow the pointer.
+pub live sheet = @stroke?.sheet else @drawn
+pub live can_undo = @history.can_undo()
+pub live can_redo = @history.can_redo()
+
+pub fn choose(next: Junction) {
+  cancel_stroke()
+  @chosen.set(next)
+}
+
+pub fn begin_stroke(pen: Pen, cell: Cell) { @stroke = Stroke(pen, @drawn, cell) }
+
+pub fn extend_stroke(cell: Cell) {
+  if edit @stroke is some(stroke) { stroke.move_to(cell) }
+}
+
+pub fn finish_stroke() {
+  if @stroke is not none { redraw(copy @sheet) }
+}
+
+pub fn cancel_stroke() { @stroke = none }
+
+// Replaces the drawing, in one step that can be undone.
+pub fn redraw(next: Sheet) {
+  cancel_stroke()
+  if next == @drawn { return }
+  var steps = copy @history
+  steps.record(@drawn)
+  keep(next, steps)
+}
+
+// In the middle of a stroke, this takes back just that stroke.
+pub fn step_back() {
+  if @stroke is not none { return cancel_stroke() }
+  var steps = copy @history, earlier = copy @drawn
+  if steps.undo(edit earlier) { keep(earlier, steps) }
+}
+
+pub fn step_forward() {
+  cancel_stroke()
+  var steps = copy @history, later = copy @drawn
+  if steps.redo(edit later) { keep(later, steps) }
+}
+
+fn keep(next: Sheet, take steps: History<Sheet>) {
+  current = @junction
+  @histories[current] = steps
+  @drawings.change(it => it.sheets[current] = next)
+}
+
+// Another tab has painted, and Undo here would erase its work.
+fn forget_history() {
+  cancel_stroke()
+  @histories = Map()
+}

@@ -1,6 +1,6 @@
 // What's drawn over a picture of the wall.
 import ../drawing/shapes
-import ../rules/grid { Cell, column_of, row_of, side }
+import ../rules/grid { Block, Cell, column_of, row_of, side }
 import ../rules/report { Report, Surface }
 import ../state/climate
 import ../state/wall
@@ -55,4 +55,8 @@ pub view ColdSpot(surface: Surface) {
     <rect x={@tag_x - 5.5} y={@tag_y - 1.8} width="11" height="3.6" rx="1.8"/>
     <text x={@tag_x} y={@tag_y}>{degrees(surface.temperature)}</text>
   </g>
+}
+
+pub view Cursor(block: Block) {
+  <rect class="cursor" x={block.left} y={block.top} width={block.width()} height={block.height()}/>
 }

@@ -3,7 +3,10 @@ figure { margin: 0; min-width: 0 }
 figcaption { margin-top: 0.5rem; font-size: 0.8125rem; color: var(--muted-foreground) }
 
 .picture { display: block; width: 100%; border-radius: 6px; background: var(--muted); box-shadow: 0 0 0 1px var(--border) }
-#built { --outline: #2b2233; --on-room: #8a5a1c; --on-outdoors: #36587f }
+.picture { cursor: crosshair; user-select: none }
+/* The shapes come and go during a stroke, so the picture itself has to be what's touched. */
+.picture :global(*) { pointer-events: none }
+#built { touch-action: none; --outline: #2b2233; --on-room: #8a5a1c; --on-outdoors: #36587f }
 #thermal { --outline: #ffffff70; --on-room: #8a5a1c; --on-outdoors: #b4bdf0 }
 
 @media (max-width: 40rem) {

@@ -3,7 +3,7 @@
 pattern rect { stroke: none }
 pattern path { fill: none; stroke-width: 0.13; stroke-linecap: round }
 
-.swatch { width: 1.5rem; height: 1.5rem; flex: none; border-radius: 5px; box-shadow: 0 0 0 1px #0003 }
+.swatch { width: 100%; height: 1.5rem; border-radius: 5px; box-shadow: 0 0 0 1px #0003 }
 
 #texture-brick { fill: #c4694a; stroke: #ecc9b4 }
 #texture-timber { fill: #d9a968; stroke: #a97434 }

@@ -27,8 +27,8 @@ pub view Patterns() {
 }
 
 pub view Swatch(material: Material) {
-  <svg class="swatch" viewBox="0 0 4 4" aria-hidden="true">
-    <rect class="made-of-{material.name}" width="4" height="4"/>
+  <svg class="swatch" viewBox="0 0 32 4" preserveAspectRatio="xMinYMin slice" aria-hidden="true">
+    <rect class="made-of-{material.name}" width="32" height="4"/>
   </svg>
 }
 

@@ -1,0 +1,85 @@
+import test_tabs { css }
+import ../steps { figures, hold, open_plain_wall, paint, point, shape_of }
+
+with test_tabs
+
+// Another 10 cm of insulation brings the wall's resistance to 3.615 m²·K/W.
+test "the results follow a box as it's dragged, even past the edge" {
+  tab = open_plain_wall()
+  hold(tab, (15, 0), (19, 63))
+  expect figures(tab) == ["18.3 °C", "10.7 °C", "0 of 60", "0", "8.3 W/m"]
+  tab.pointer_up()
+  point(tab, 3, 3)
+  tab.reload()
+  expect figures(tab) == ["18.3 °C", "10.7 °C", "0 of 60", "0", "8.3 W/m"]
+}
+
+test "the brush and the fill paint with the chosen material" {
+  tab = open_plain_wall()
+  tab.click("Fill")
+  paint(tab, "Concrete", (25, 9), (50, 9))
+  expect figures(tab) == ["6.0 °C", "10.7 °C", "60 of 60", "0", "67.2 W/m"]
+  tab.click("Brush")
+  tab.type("Brush width", "2")
+  expect tab.is_visible("4 cm")
+  paint(tab, "Steel", (3, 7), (8, 7))
+  expect shape_of(tab, "steel") == "M3 7H10v1H3zM3 8H10v1H3z"
+}
+
+test "a stroke or a fresh start is one step to undo, and a stroke that changes nothing is none" {
+  tab = open_plain_wall()
+  paint(tab, "Steel", (3, 7), (8, 7))
+  paint(tab, "Steel", (3, 7), (8, 7))
+  tab.click("Start over")
+  expect shape_of(tab, "steel") == ""
+  tab.click("Undo")
+  expect shape_of(tab, "steel") == "M3 7H9v1H3z"
+  tab.click("Undo")
+  expect shape_of(tab, "steel") == "" and tab.is_disabled("Undo")
+  tab.click("Redo")
+  expect shape_of(tab, "steel") == "M3 7H9v1H3z"
+  tab.click("Redo")
+  expect shape_of(tab, "steel") == "" and tab.is_disabled("Redo")
+}
+
+test "each junction keeps its own drawing and its own Undo" {
+  tab = open_plain_wall()
+  paint(tab, "Steel", (3, 7), (8, 7))
+  tab.click("Corner")
+  expect shape_of(tab, "steel") == "" and tab.is_disabled("Undo")
+  tab.click("Your own")
+  expect shape_of(tab, "steel") == "M3 7H9v1H3z" and tab.is_enabled("Undo")
+}
+
+test "Undo can't erase what another tab has painted" {
+  first = open_plain_wall()
+  paint(first, "Steel", (3, 7), (8, 7))
+  second = open_plain_wall()
+  paint(second, "Steel", (3, 9), (8, 9))
+  expect shape_of(first, "steel") == "M3 7H9v1H3zM3 9H9v1H3z" and first.is_disabled("Undo")
+}
+
+test "a touch that's interrupted paints nothing, and a second finger is ignored" {
+  tab = open_plain_wall()
+  tab.finger_down(css("#built"), 3.5, 7.5)
+  tab.finger_move(css("#built"), 18.5, 17.5)
+  tab.cancel_touch()
+  expect shape_of(tab, "insulation") == ""
+  tab.finger_down(css("#built"), 3.5, 7.5)
+  tab.finger_down(css("#built"), 50.5, 50.5, finger: 2)
+  tab.finger_up(finger: 2)
+  tab.finger_move(css("#built"), 18.5, 7.5)
+  tab.finger_up()
+  expect shape_of(tab, "insulation") == "M3 7H19v1H3z" and tab.is_enabled("Undo")
+}
+
+test "a drawing that isn't a whole wall is explained" {
+  tab = open_plain_wall()
+  expect tab.count(css(".alert")) == 0
+  paint(tab, "Room air", (20, 5), (37, 5))
+  expect tab.has_text(css(".alert"), "The room is open to the outdoors.")
+  paint(tab, "Brick", (0, 0), (30, 59))
+  expect tab.has_text(css(".alert"), "There's no outdoor air")
+  paint(tab, "Brick", (0, 0), (59, 59))
+  expect tab.has_text(css(".alert"), "There's no indoor surface") and figures(tab).is_empty()
+}
