@@ -1,17 +1,22 @@
 // Cold Corner Finder shows where a wall loses heat, and where it will get damp.
+import widgets/shortcuts
 import widgets/tabs
 import widgets/tooltips
 import ./rules/junctions { Junction }
 import ./state/results
 import ./state/wall
+import ./views/commands
 import ./views/findings { Findings }
+import ./views/help { Help }
 import ./views/pictures { Pictures }
 import ./views/textures
 import ./views/toolbox
 import ./views/weather_form { WeatherForm }
 
 view Page() {
-  <main>
+  var listener = shortcuts.Listener()
+
+  <main on.keydown={if @listener.press(event, commands.all) is some(order) { commands.run(order) }}>
     <textures.Patterns/>
     <header class="masthead">
       <hgroup>
@@ -27,6 +32,7 @@ view Page() {
       >
         view label(junction) { {junction.label} }
       </tabs.Tabs>
+      <Help/>
     </header>
     <tabs.Panel id="junction" class="workspace">
       <section class="bench" aria-label="The wall">

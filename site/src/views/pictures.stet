@@ -5,6 +5,7 @@ import ../state/hand
 import ../state/results
 import ../state/wall
 import ./marks
+import ./probe { Probe }
 import ./textures
 import ./thermal
 
@@ -14,7 +15,7 @@ pub view Pictures() {
       <Picture id="built" label="Materials" is_for_fingers={true}>
         <textures.Materials sheet={wall.sheet}/>
       </Picture>
-      <figcaption>{wall.junction.description}</figcaption>
+      <figcaption><Probe/></figcaption>
     </figure>
     <figure>
       <Picture id="thermal" label="Temperatures">
@@ -27,35 +28,29 @@ pub view Pictures() {
 
 // A finger paints only where `is_for_fingers` is true, so that a phone has somewhere to scroll by.
 view Picture(id: HtmlName, label: Str, is_for_fingers: Bool = false, children: view()) {
-  // This is the pointer that's painting. Any other is ignored until it's lifted.
-  var holder: Int? = none
-
   fn press(event: PointerEvent) {
-    if event.button != 0 or is_busy(event) { return }
-    if event.touch and not is_for_fingers { return hand.point_at(cell_under(event)) }
-    @holder = event.id
-    hand.press(cell_under(event))
+    if event.button == 0 and (is_for_fingers or not event.touch) {
+      hand.press(:pointer(event.id), cell_under(event))
+    } else {
+      hand.point_at(:pointer(event.id), cell_under(event))
+    }
   }
-
-  fn release(event: PointerEvent, is_kept: Bool) {
-    if @holder != event.id { return }
-    @holder = none
-    if is_kept { wall.finish_stroke() } else { wall.cancel_stroke() }
-  }
-
-  fn is_busy(event: PointerEvent) -> Bool { wall.stroke is not none and @holder != event.id }
 
   <svg
     id={id}
     class="picture"
     viewBox="0 0 {side} {side}"
-    role="img"
+    role="application"
+    tabindex="0"
+    aria-description="The arrows move, and Space starts or ends a stroke."
     aria-label={label}
+    on.keydown={paint_by_key(event)}
+    on.blur={hand.withdraw(:keys)}
     on.pointerdown={press(event)}
-    on.pointermove={if not is_busy(event) { hand.point_at(cell_under(event)) }}
-    on.pointerup={release(event, true)}
-    on.pointercancel={release(event, false)}
-    on.pointerleave={if not event.touch and wall.stroke is none { hand.leave() }}
+    on.pointermove={hand.point_at(:pointer(event.id), cell_under(event))}
+    on.pointerup={hand.lift(:pointer(event.id))}
+    on.pointercancel={hand.withdraw(:pointer(event.id))}
+    on.pointerleave={if not event.touch { hand.leave() }}
   >
     children()
     <marks.Outlines/>
@@ -67,6 +62,21 @@ view Picture(id: HtmlName, label: Str, is_for_fingers: Bool = false, children: v
       <marks.Cursor block={wall.stroke?.box() else hand.pen.tip(cell)}/>
     }
   </svg>
+}
+
+fn paint_by_key(event: KeyEvent) {
+  if event.ctrl or event.alt or event.meta { return }
+  cells = if event.shift { 5 } else { 1 }
+  match event.key {
+    "ArrowUp" => hand.move(:up, cells)
+    "ArrowRight" => hand.move(:right, cells)
+    "ArrowDown" => hand.move(:down, cells)
+    "ArrowLeft" => hand.move(:left, cells)
+    " " | "Enter" => if not event.repeat { hand.press_or_lift() }
+    else => return
+  }
+
+  event.prevent_default()
 }
 
 // A pointer that's dragged off the picture stays on its edge.

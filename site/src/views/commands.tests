@@ -1,0 +1,50 @@
+import test_tabs { css }
+import ../steps { hold, open_plain_wall, point, shape_of }
+
+with test_tabs
+
+test "a wall can be painted, undone and redone with the keys alone" {
+  tab = open_plain_wall()
+  tab.focus(css("#built"))
+  for key in ["6", "space", "shift+right", "left", "down", "space"] { tab.press(key) }
+  expect shape_of(tab, "steel") == "M30 30H35v1H30zM30 31H35v1H30z"
+  tab.press("ctrl+z")
+  expect shape_of(tab, "steel") == ""
+  tab.press("ctrl+shift+z")
+  expect shape_of(tab, "steel") == "M30 30H35v1H30zM30 31H35v1H30z"
+}
+
+test "a stroke by the keys is dropped if the focus leaves" {
+  tab = open_plain_wall()
+  tab.press_in(css("#built"), "space")
+  expect shape_of(tab, "insulation") == "M30 30H31v1H30z"
+  tab.focus("Indoors, °C")
+  expect shape_of(tab, "insulation") == ""
+}
+
+test "Escape or Undo in the middle of a drag drops just that stroke" {
+  tab = open_plain_wall()
+  hold(tab, (1, 1), (2, 1))
+  tab.pointer_up()
+  for key in ["escape", "ctrl+z"] {
+    hold(tab, (5, 5), (9, 9))
+    tab.press(key)
+    point(tab, 12, 12)
+    tab.pointer_up()
+    expect shape_of(tab, "insulation") == "M1 1H3v1H1z"
+  }
+}
+
+test "a digit that's typed in a field doesn't change the material" {
+  tab = open_plain_wall()
+  tab.type("Indoors, °C", "21")
+  expect tab.texts(css(".materials [aria-pressed=true]")) == ["Insulation"]
+}
+
+test "the help states the tolerance and lists the keys" {
+  tab = open_plain_wall()
+  tab.click("How it works")
+  expect tab.has_text(css("dialog"), "within 0.001 W/m") and tab.is_visible("Cancel a stroke")
+  tab.click("Close")
+  expect tab.count(css("dialog")) == 0
+}

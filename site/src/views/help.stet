@@ -1,0 +1,57 @@
+// What the page assumes, and how to work it by the keys.
+import icons { Icon }
+import widgets/dialog
+import widgets/shortcuts
+import ../rules/balance { tolerance }
+import ../rules/grid
+import ../rules/weather { mold_humidity }
+import ./commands
+import ./units { centimeters }
+
+pub view Help() {
+  var is_open = false
+
+  <button class="ghost" on.click={@is_open = true}><Icon name={icons.info}/>"How it works"</button>
+  if @is_open {
+    <dialog.Dialog class="help" aria-label="How it works" on.close={@is_open = false}>
+      <div class="stack">
+        <header class="row">
+          <h2>"How it works"</h2>
+          <button class="end" on.click={@is_open = false}>"Close"</button>
+        </header>
+        <Method/>
+        <h3>"Keys"</h3>
+        <p>
+          "In a picture, the arrows move by a cell, or by five with Shift. Space starts a stroke, and Space again ends it."
+        </p>
+        <shortcuts.Sheet commands={commands.all}/>
+      </div>
+    </dialog.Dialog>
+  }
+}
+
+view Method() {
+  <p>
+    "The picture is a slice {centimeters(grid.side)} square, in cells of {centimeters(1)}. "
+    "The page finds the temperatures that the wall would reach if this weather held for days. "
+    "No heat crosses the picture's edge, so run each wall right up to it. "
+    "W/m means watts for each meter that the junction runs, at right angles to the slice."
+  </p>
+  <p>
+    <strong>"Damp and mold. "</strong>
+    "Water condenses on a surface that's at or below the dew point. "
+    "Mold needs less: air at {mold_humidity}% humidity against the wall will do. "
+    "The room's air is taken to be still, as it is in a corner or behind a curtain."
+  </p>
+  <p>
+    <strong>"Settled. "</strong>
+    "Results are shown only if the heat entering and leaving the wall agree within {tolerance} W/m, "
+    "and the errors of all the cells add up to no more than that."
+  </p>
+  <p>
+    <strong>"What's left out. "</strong>
+    "Leaks, rising damp, drafts, sunshine, and the extra chill where a corner meets a ceiling. "
+    "Moisture inside the wall is left out too, and indoor insulation can make that worse, "
+    "so ask a builder before you line a wall."
+  </p>
+}

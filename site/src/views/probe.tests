@@ -1,0 +1,16 @@
+import test_tabs { css }
+import ../steps { hold, open_plain_wall, point }
+
+with test_tabs
+
+test "the probe reads a cell, a surface and the size of a box" {
+  tab = open_plain_wall()
+
+  // The middle of this cell is 11 cm into the brick, behind 0.183 m²·K/W of the resistance.
+  point(tab, 25, 9)
+  expect tab.texts(css(".probe")) == ["Brick: 1.0 °C"]
+  point(tab, 37, 9)
+  expect tab.texts(css(".probe")) == ["Brick: 11.7 °C on its surface, at risk of mold"]
+  hold(tab, (9, 20), (5, 9))
+  expect tab.texts(css(".probe")) == ["10 cm × 24 cm"]
+}
