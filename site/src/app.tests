@@ -18,3 +18,10 @@ test "a plain wall's picture gives the temperature of its surface, and of each a
   expect tab.count(css(`#thermal .moldy-cells rect[x="37.2"]`)) == 60
   expect tab.count(css(".damp-cells rect")) == 0
 }
+
+test "a plain wall's 39.6 W/m are drawn as 20 lines" {
+  tab = open_tab("/")
+  tab.click("Your own")
+  expect tab.attribute(css(".flow-lines"), "d")?.bytes.count(it => it == 'M') == 20
+  expect tab.is_visible("Each line carries 2 W/m")
+}

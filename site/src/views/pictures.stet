@@ -1,4 +1,5 @@
 // The wall is drawn twice: as it's built, and by its temperature.
+import ../drawing/flow { follow_heat }
 import ../rules/grid { Cell, Line, cell_at, side }
 import ../state/climate
 import ../state/hand
@@ -8,6 +9,8 @@ import ./marks
 import ./probe { Probe }
 import ./textures
 import ./thermal
+
+live flow = results.settled.map(report => follow_heat(report.field))
 
 pub view Pictures() {
   <div class="pictures">
@@ -20,8 +23,11 @@ pub view Pictures() {
     <figure>
       <Picture id="thermal" label="Temperatures">
         if results.settled is some(report) { <thermal.Temperatures field={report.field}/> }
+        if @flow is some(flow) { <thermal.FlowLines flow={flow}/> }
       </Picture>
-      <figcaption><thermal.Scale weather={climate.current}/></figcaption>
+      <figcaption>
+        <thermal.Scale weather={climate.current} watts_a_line={@flow?.watts_each}/>
+      </figcaption>
     </figure>
   </div>
 }

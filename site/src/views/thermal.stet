@@ -1,5 +1,6 @@
 // The wall as a thermal camera would see it.
 import ../drawing/bands { band_count }
+import ../drawing/flow { Flow }
 import ../drawing/shapes
 import ../rules/field { Field }
 import ../rules/weather { Weather }
@@ -14,7 +15,14 @@ pub view Temperatures(field: Field) {
   }
 }
 
-pub view Scale(weather: Weather) {
+pub view FlowLines(flow: Flow) {
+  live path = flow.lines.map(line => shapes.line_through(line)).join("")
+
+  <path class="flow-lines" d={@path}/>
+  <path class="sparks" d={@path}/>
+}
+
+pub view Scale(weather: Weather, watts_a_line: F64?) {
   <div class="scale">
     <span>{degrees(weather.coldest())}</span>
     <svg viewBox="0 0 {band_count} 1" preserveAspectRatio="none" aria-hidden="true">
@@ -24,5 +32,6 @@ pub view Scale(weather: Weather) {
       }
     </svg>
     <span>{degrees(weather.warmest())}</span>
+    if watts_a_line is some(heat) { <small>"Each line carries {heat.to_fixed(0)} W/m"</small> }
   </div>
 }

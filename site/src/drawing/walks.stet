@@ -1,0 +1,59 @@
+// The indoor surface in order, as a hand that's run along it would meet it.
+import ../rules/grid { Cell, Direction, cell_count, neighbor }
+import ../rules/sheet { Sheet }
+
+// An edge of a solid cell that has the room's air against it.
+pub data Face { cell: Cell, toward: Direction }
+
+// Returns each unbroken stretch of the indoor surface. Every face is in just one.
+pub fn stretches(sheet: Sheet) -> List<List<Face>> {
+  faces = all_faces(sheet)
+  followers = Set.of(faces.filter_map(face => next_face(sheet, face)))
+  var found = List<List<Face>>(), seen = Set<Face>()
+
+  // Once every stretch that has a beginning is walked, whatever is left goes round in loops.
+  for start in faces.filter(face => not followers.has(face)) + faces {
+    var stretch = List<Face>(), face = start
+    while not seen.has(face) {
+      seen.add(face)
+      stretch.push(face)
+      face = next_face(sheet, face) else break
+    }
+
+    if not stretch.is_empty() { found.push(stretch) }
+  }
+
+  found
+}
+
+fn all_faces(sheet: Sheet) -> List<Face> {
+  var faces = List<Face>()
+  for cell in 0..cell_count {
+    for toward in Direction.all {
+      if sheet.faces(cell, toward, :room) { faces.push(Face { cell, toward }) }
+    }
+  }
+
+  faces
+}
+
+// The walk keeps the room on its right. It turns into an inside corner, or else goes straight on,
+// or else turns round an outside corner.
+fn next_face(sheet: Sheet, face: Face) -> Face? {
+  onward = turned(face.toward, -1)
+  ahead = try neighbor(face.cell, onward)
+  across = try neighbor(ahead, face.toward)
+  next = if sheet.at(across).is_solid() {
+    Face { cell: across, toward: turned(face.toward, 1) }
+  } else if sheet.at(ahead).is_solid() {
+    Face { cell: ahead, toward: face.toward }
+  } else {
+    Face { cell: face.cell, toward: onward }
+  }
+
+  if sheet.faces(next.cell, next.toward, :room) { next } else { none }
+}
+
+fn turned(direction: Direction, clockwise_quarters: Int) -> Direction {
+  Direction.all[(Int(direction) + clockwise_quarters).floor_mod(4)]
+}
