@@ -1,6 +1,7 @@
 // Cold Corner Finder shows where a wall loses heat, and where it will get damp.
 import widgets/shortcuts
 import widgets/tabs
+import widgets/toasts
 import widgets/tooltips
 import ./rules/junctions { Junction }
 import ./state/results
@@ -11,6 +12,7 @@ import ./views/help { Help }
 import ./views/pictures { Pictures }
 import ./views/textures
 import ./views/toolbox
+import ./views/trial { Trial }
 import ./views/weather_form { WeatherForm }
 
 view Page() {
@@ -43,8 +45,10 @@ view Page() {
       <aside class="readings">
         <WeatherForm/>
         <Findings outcome={results.outcome}/>
+        <Trial/>
       </aside>
     </tabs.Panel>
+    <toasts.ToastList/>
     <tooltips.Tooltips/>
   </main>
 }

@@ -1,6 +1,7 @@
 // The junctions that the page starts with, each with some repairs that people often try.
 import json { Json }
 import ./sheet { Sheet }
+import ./shelf { Shelf, Version }
 
 pub table Junction | label: Str     | description: Str {
   corner           | "Corner"       | "An outside corner of solid brick, seen from above."
@@ -12,7 +13,10 @@ pub table Junction | label: Str     | description: Str {
 
 pub Junction is Json
 
-pub data Example { name: Text, sheet: Sheet }
+pub fn Junction.first_shelf(self) -> Shelf {
+  if self == :own { return Shelf([]) }
+  Shelf([Version { name: "As built", sheet: @as_built() }] + @repairs())
+}
 
 pub fn Junction.as_built(self) -> Sheet {
   match self {
@@ -24,7 +28,7 @@ pub fn Junction.as_built(self) -> Sheet {
   }
 }
 
-pub fn Junction.repairs(self) -> List<Example> {
+pub fn Junction.repairs(self) -> List<Version> {
   match self {
     :corner => corner_repairs()
     :window => window_repairs()
@@ -41,7 +45,7 @@ fn corner() -> Sheet {
     .plus(:room, columns: (25, 59), rows: (25, 59))
 }
 
-fn corner_repairs() -> List<Example> {
+fn corner_repairs() -> List<Version> {
   patched = corner()
     .plus(:insulation, columns: (25, 39), rows: (25, 26))
     .plus(:insulation, columns: (25, 26), rows: (25, 36))
@@ -49,8 +53,8 @@ fn corner_repairs() -> List<Example> {
     .plus(:insulation, columns: (5, 59), rows: (5, 8))
     .plus(:insulation, columns: (5, 8), rows: (5, 59))
   [
-    Example { name: "Patch in the corner", sheet: patched },
-    Example { name: "Insulated outside", sheet: wrapped },
+    Version { name: "Patch in the corner", sheet: patched },
+    Version { name: "Insulated outside", sheet: wrapped },
   ]
 }
 
@@ -64,12 +68,12 @@ fn window() -> Sheet {
     .plus(:glazing, columns: (39, 59), rows: (25, 25))
 }
 
-fn window_repairs() -> List<Example> {
+fn window_repairs() -> List<Version> {
   lined = window().plus(:insulation, columns: (0, 34), rows: (39, 41))
   returned = lined.plus(:insulation, columns: (35, 36), rows: (28, 41))
   [
-    Example { name: "Wall lined inside", sheet: lined },
-    Example { name: "Lined up to the frame", sheet: returned },
+    Version { name: "Wall lined inside", sheet: lined },
+    Version { name: "Lined up to the frame", sheet: returned },
   ]
 }
 
@@ -81,14 +85,14 @@ fn balcony() -> Sheet {
     .plus(:concrete, rows: (25, 34))
 }
 
-fn balcony_repairs() -> List<Example> {
+fn balcony_repairs() -> List<Version> {
   lined = balcony()
     .plus(:insulation, columns: (34, 36), rows: (0, 24))
     .plus(:insulation, columns: (34, 36), rows: (35, 59))
   broken = balcony().plus(:insulation, columns: (16, 19))
   [
-    Example { name: "Walls lined inside", sheet: lined },
-    Example { name: "Insulated through the slab", sheet: broken },
+    Version { name: "Walls lined inside", sheet: lined },
+    Version { name: "Insulated through the slab", sheet: broken },
   ]
 }
 
@@ -104,11 +108,11 @@ fn frame() -> Sheet {
     .plus(:steel, columns: (33, 41), rows: (33, 33))
 }
 
-fn frame_repairs() -> List<Example> {
+fn frame_repairs() -> List<Version> {
   patched = frame().plus(:insulation, columns: (35, 39), rows: (35, 35))
   sheathed = frame().plus(:insulation, rows: (22, 24))
   [
-    Example { name: "Strip over the post", sheet: patched },
-    Example { name: "Insulated outside", sheet: sheathed },
+    Version { name: "Strip over the post", sheet: patched },
+    Version { name: "Insulated outside", sheet: sheathed },
   ]
 }

@@ -57,6 +57,13 @@ pub view ColdSpot(surface: Surface) {
   </g>
 }
 
+// This is where the cold spot was before it moved.
+pub view OldSpot(cell: Cell) {
+  live spot = shapes.middle_of(cell)
+
+  <circle class="old-spot" cx={@spot.x} cy={@spot.y} r="1.8" pathLength="16"/>
+}
+
 pub view Cursor(block: Block) {
   <rect class="cursor" x={block.left} y={block.top} width={block.width()} height={block.height()}/>
 }

@@ -4,6 +4,7 @@ import ../rules/grid { Cell, Line, cell_at, side }
 import ../state/climate
 import ../state/hand
 import ../state/results
+import ../state/versions
 import ../state/wall
 import ./marks
 import ./probe { Probe }
@@ -60,6 +61,9 @@ view Picture(id: HtmlName, label: Str, is_for_fingers: Bool = false, children: v
   >
     children()
     <marks.Outlines/>
+    if versions.comparison is some(found) and found.verdict == :moved {
+      <marks.OldSpot cell={found.from.cell}/>
+    }
     if results.settled is some(report) {
       <marks.Moisture report={report}/>
       if report.coldest() is some(surface) { <marks.ColdSpot surface={surface}/> }

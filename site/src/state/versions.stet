@@ -1,0 +1,57 @@
+// The junction's saved versions, and how each one does in the current weather.
+import json { Json }
+import storage
+import ../rules/comparison { Comparison, compare }
+import ../rules/field { Field }
+import ../rules/junctions { Junction }
+import ../rules/report { Report, assess }
+import ../rules/shelf { Shelf }
+import ../rules/solver { solve }
+import ./climate
+import ./results
+import ./wall
+
+// A junction that still has just its examples isn't here.
+data Shelves { by_junction: Map<Junction, Shelf> = Map() }
+Shelves is Json
+
+live saved = storage.slot("versions", Shelves {})
+live shelf = @saved.value.by_junction.get(wall.junction) else wall.junction.first_shelf()
+
+pub live has_save_failed = @saved.has_failed
+pub live all = @shelf.versions
+live chills = @all.map(version => solve(version.sheet))
+
+// These are in the order of `all`. A version that doesn't settle has none.
+pub live reports: List<Report?> = List.filled_by(@all.size, i => report_on(i))
+
+pub live baseline = @shelf.baseline().map(position => @all[position])
+
+pub live baseline_report = if @shelf.baseline() is some(position) {
+  @reports[position]
+} else {
+  none
+}
+
+pub live comparison = if results.settled is some(report) { against_baseline(report) } else { none }
+
+fn report_on(position: Size) -> Report? {
+  assess(Field(@all[position].sheet, climate.current, @chills[position])).report()
+}
+
+pub fn against_baseline(report: Report) -> Comparison? { compare(try @baseline_report, report) }
+
+// Returns the name that the version got.
+pub fn save(name: Str) -> Text {
+  (junction, sheet) = (wall.junction, wall.sheet)
+  @saved.change(it => it.shelf_for(junction).save(name, sheet))
+}
+
+pub fn choose_baseline(name: Str) {
+  junction = wall.junction
+  @saved.change(it => it.shelf_for(junction).choose_baseline(name))
+}
+
+fn Shelves.shelf_for(edit self, junction: Junction) -> edit Shelf {
+  @by_junction.get_or_insert(junction, junction.first_shelf())
+}

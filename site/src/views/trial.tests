@@ -1,0 +1,51 @@
+import test_tabs { css, open_tab }
+import ../steps { enter, open_plain_wall, paint }
+
+with test_tabs
+
+test "a change is judged against the chosen version, in the weather as it is now" {
+  tab = open_plain_wall()
+  enter(tab, "Name for this version", "Bare")
+  paint(tab, "Insulation", (15, 0), (19, 59))
+  expect tab.texts(css(".verdict > *")) == [
+    "Helps",
+    "The coldest spot goes from 11.7 °C to 18.3 °C. The count of damp cells stays at 0.",
+  ]
+  tab.type("Humidity slider", "70")
+  expect tab.texts(css(".verdict > *")) == [
+    "Stops the dew",
+    "The coldest spot goes from 11.7 °C to 18.3 °C. The count of damp cells goes from 60 to 0.",
+  ]
+  enter(tab, "Name for this version", "Wrapped")
+  tab.type("Version to compare with", "Wrapped")
+  tab.click("Start over")
+  tab.reload()
+  expect tab.texts(css(".verdict > *")) == [
+    "Makes it worse",
+    "The coldest spot goes from 18.3 °C to 11.7 °C. The count of damp cells goes from 0 to 60.",
+  ]
+}
+
+test "a patch in the corner moves the cold spot to the end of its shorter arm" {
+  tab = open_tab("/")
+  expect tab.count(css(".old-spot")) == 0
+  tab.click(css(".verdict button", text: "Patch in the corner"))
+  expect tab.texts(css(".verdict .badge")) == ["Moves the cold spot"]
+  expect tab.has_text(css(".verdict"), "is 26 cm from where it was")
+  expect tab.count(css(`#built .old-spot[cx="25.5"][cy="24.5"]`)) == 1
+  expect tab.count(css(`#built .cold-spot circle[cx="24.5"][cy="37.5"]`)) == 1
+}
+
+test "a double click saves one version" {
+  tab = open_plain_wall()
+  tab.double_click("Save version")
+  expect tab.value("Version to compare with") == "Version 1" and tab.is_disabled("Save version")
+  expect tab.count(css(".toast")) == 1 and tab.is_visible("Saved as “Version 1”.")
+}
+
+test "a version that the browser can't keep isn't called saved" {
+  tab = open_plain_wall()
+  tab.set_storage_full(true)
+  tab.click("Save version")
+  expect tab.count(css(".toast[data-kind=success]")) == 0
+}
