@@ -19,6 +19,9 @@ main { max-width: 92rem; margin-inline: auto; padding: 1rem clamp(1rem, 2vw, 2re
 .bench { display: grid; grid-template-columns: minmax(0, 1fr); gap: 0.625rem; align-content: start }
 .readings { display: grid; gap: 1rem; align-content: start }
 
+/* On the right, toasts would cover the buttons that save and open versions. */
+.toasts { --toasts-inset: auto auto 1rem 1rem }
+
 .help { width: 44rem }
 .help .shortcuts { display: grid; grid-template-columns: 1fr auto 1fr auto; gap: 0.25rem 1.5rem }
 

@@ -1,4 +1,5 @@
 // Cold Corner Finder shows where a wall loses heat, and where it will get damp.
+import widgets/dialog
 import widgets/shortcuts
 import widgets/tabs
 import widgets/toasts
@@ -13,6 +14,7 @@ import ./views/pictures { Pictures }
 import ./views/textures
 import ./views/toolbox
 import ./views/trial { Trial }
+import ./views/version_table { VersionTable }
 import ./views/weather_form { WeatherForm }
 
 view Page() {
@@ -47,7 +49,9 @@ view Page() {
         <Findings outcome={results.outcome}/>
         <Trial/>
       </aside>
+      <VersionTable/>
     </tabs.Panel>
+    <dialog.ConfirmDialog/>
     <toasts.ToastList/>
     <tooltips.Tooltips/>
   </main>

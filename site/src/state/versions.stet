@@ -20,6 +20,7 @@ live shelf = @saved.value.by_junction.get(wall.junction) else wall.junction.firs
 
 pub live has_save_failed = @saved.has_failed
 pub live all = @shelf.versions
+pub live has_drawing = @all.any(version => version.sheet == wall.sheet)
 live chills = @all.map(version => solve(version.sheet))
 
 // These are in the order of `all`. A version that doesn't settle has none.
@@ -50,6 +51,11 @@ pub fn save(name: Str) -> Text {
 pub fn choose_baseline(name: Str) {
   junction = wall.junction
   @saved.change(it => it.shelf_for(junction).choose_baseline(name))
+}
+
+pub fn remove(name: Str) {
+  junction = wall.junction
+  @saved.change(it => it.shelf_for(junction).remove(name))
 }
 
 fn Shelves.shelf_for(edit self, junction: Junction) -> edit Shelf {

@@ -52,7 +52,6 @@ view Suggestions() {
 
 view SaveForm() {
   var name = ""
-  live is_saved = versions.all.any(version => version.sheet == wall.sheet)
 
   fn save() {
     saved_as = versions.save(copy @name)
@@ -68,6 +67,8 @@ view SaveForm() {
       value={edit @name}
     />
     // A second press would only make a nameless copy.
-    <button class="primary" disabled={@is_saved and @name.is_blank()}>"Save version"</button>
+    <button class="primary" disabled={versions.has_drawing and @name.is_blank()}>
+      "Save version"
+    </button>
   </form>
 }

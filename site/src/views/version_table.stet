@@ -1,0 +1,124 @@
+// All the saved versions of a junction, side by side.
+import fields
+import icons { Icon }
+import extra/data_table { column }
+import widgets/dialog
+import widgets/toasts
+import ../rules/comparison { Verdict }
+import ../rules/grid { side }
+import ../rules/report { Report }
+import ../rules/shelf { Version }
+import ../state/versions
+import ../state/wall
+import ./marks
+import ./textures
+import ./units { degrees, watts }
+import ./verdicts
+
+// A version that isn't settled has none of the figures.
+data Row { position: Size, name: Text, coldest: F64?, damp: Size?, heat: F64?, verdict: Verdict? }
+pub Row is fields.Fields
+
+live rows = List.filled_by(versions.all.size, position => row_at(position))
+
+live columns = [
+  column("name", "Version", cell_class: "wrap"),
+  column("coldest", "Coldest surface"),
+  column("damp", "Damp cells"),
+  column("heat", "Heat flow"),
+  column("verdict", "Verdict"),
+  data_table.actions_column("Actions", width: 130),
+]
+
+fn row_at(position: Size) -> Row {
+  report = versions.reports[position]
+  Row {
+    position,
+    name: versions.all[position].name,
+    coldest: report?.coldest()?.temperature,
+    damp: report?.damp.size,
+    heat: report?.balance.entering,
+    verdict: if report is some(settled) {
+      versions.against_baseline(settled)?.verdict
+    } else {
+      none
+    },
+  }
+}
+
+pub view VersionTable() {
+  live table = data_table.table(@rows, row => row.name, @columns)
+
+  <section class="versions" aria-labelledby="versions-title">
+    <hgroup>
+      <h2 id="versions-title">"Saved versions"</h2>
+      <p>
+        "They're kept in this browser, and all are worked out for the weather that's set above."
+      </p>
+    </hgroup>
+    <data_table.Table table={@table} label="Versions" empty="You haven't saved any yet.">
+      view cell(row, field) { <Entry row={row} field={field}/> }
+    </data_table.Table>
+    if @table.page_count > 1 { <data_table.Footer table={@table}/> }
+  </section>
+}
+
+view Entry(row: Row, field: Str) {
+  version = versions.all.get(row.position) else return
+
+  match field {
+    "name" => <span class="name">
+      <Thumbnail version={version} report={versions.reports[row.position]}/>
+      <strong>{row.name}</strong>
+      if version.sheet == wall.sheet { <span class="badge">"Showing"</span> }
+    </span>
+    "coldest" => if row.coldest is some(coldest) { {degrees(coldest)} }
+    "damp" => if row.damp is some(count) { "{count}" }
+    "heat" => if row.heat is some(heat) { {watts(heat)} } else { "Not settled" }
+    "verdict" => {
+      if row.name == versions.baseline?.name {
+        <span class="muted">"The one to beat"</span>
+      } else if row.verdict is some(verdict) {
+        <verdicts.Badge verdict={verdict}/>
+      }
+    }
+    else => <Buttons version={version}/>
+  }
+}
+
+view Thumbnail(version: Version, report: Report?) {
+  <svg class="thumbnail" viewBox="0 0 {side} {side}" aria-hidden="true">
+    <textures.Materials sheet={version.sheet}/>
+    if report is some(settled) { <marks.Moisture report={settled}/> }
+  </svg>
+}
+
+view Buttons(version: Version) {
+  <span class="buttons">
+    <button class="small" aria-label="Open {version.name}" on.click={open(version)}>"Open"</button>
+    <button
+      class="small ghost icon"
+      aria-label="Delete {version.name}"
+      on.click={delete(version.name)}
+    >
+      <Icon name={icons.trash}/>
+    </button>
+  </span>
+}
+
+fn open(version: Version) {
+  if not versions.has_drawing {
+    toasts.show("Your drawing wasn't saved as a version. Undo brings it back.")
+  }
+
+  wall.redraw(version.sheet)
+  Window.scroll_into_view("built")
+}
+
+action delete(name: Text) {
+  skip if running
+
+  if await dialog.confirm("Delete “{name}”?", accept: "Delete", is_destructive: true) {
+    versions.remove(name)
+  }
+}

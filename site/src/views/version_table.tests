@@ -1,0 +1,55 @@
+import test_tabs { BrowserTab, css }
+import ../steps { enter, figures, open_plain_wall, paint, shape_of }
+
+with test_tabs
+
+fn open_with_two_versions() -> BrowserTab {
+  tab = open_plain_wall()
+  enter(tab, "Name for this version", "Bare")
+  paint(tab, "Insulation", (15, 0), (19, 59))
+  enter(tab, "Name for this version", "Wrapped")
+  tab
+}
+
+fn listed(tab: BrowserTab) -> List<Text> { tab.texts(css("tbody tr")) }
+
+test "every version is listed with its own figures, in the weather as it is now" {
+  tab = open_with_two_versions()
+  expect listed(tab) == [
+    "Bare 11.7 °C 0 39.6 W/m The one to beat Open",
+    "Wrapped Showing 18.3 °C 0 8.3 W/m Helps Open",
+  ]
+  enter(tab, "Outdoors, °C", "-20")
+  tab.reload()
+  expect listed(tab) == [
+    "Bare 6.8 °C 60 63.4 W/m The one to beat Open",
+    "Wrapped Showing 17.2 °C 0 13.3 W/m Stops the dew Open",
+  ]
+  expect tab.count(css(".thumbnail .damp-cells rect")) == 60
+}
+
+test "opening a version from a sorted table shows that one, and can be undone" {
+  tab = open_with_two_versions()
+  paint(tab, "Steel", (3, 7), (8, 7))
+  tab.click(css("th button", showing: "Heat flow"))
+  expect tab.texts(css("tbody strong")) == ["Wrapped", "Bare"]
+  tab.click("Open Bare")
+  expect figures(tab)[4] == "39.6 W/m" and tab.has_text(css(".toast"), "Undo brings it back")
+  tab.click("Undo")
+  expect shape_of(tab, "steel") == "M3 7H9v1H3z"
+}
+
+test "a version is deleted only once that's confirmed, and the drawing stays" {
+  tab = open_with_two_versions()
+  for step in ["Delete Wrapped", "Cancel", "Delete Bare", "Delete"] { tab.click(step) }
+  expect listed(tab) == ["Wrapped Showing 18.3 °C 0 8.3 W/m The one to beat Open"]
+  for step in ["Delete Wrapped", "Delete"] { tab.click(step) }
+  expect tab.is_visible("You haven't saved any yet.") and figures(tab)[4] == "8.3 W/m"
+}
+
+test "two tabs that save under one name keep both versions" {
+  (first, second) = (open_plain_wall(), open_plain_wall())
+  for tab in [first, second] { tab.type("Name for this version", "Mine") }
+  for tab in [first, second] { tab.click("Save version") }
+  expect first.texts(css("tbody strong")) == ["Mine", "Mine (2)"]
+}
