@@ -9,6 +9,7 @@ import ./state/results
 import ./state/wall
 import ./views/commands
 import ./views/findings { Findings }
+import ./views/graph { Graph }
 import ./views/help { Help }
 import ./views/pictures { Pictures }
 import ./views/textures
@@ -43,6 +44,7 @@ view Page() {
         <toolbox.Palette/>
         <toolbox.Tools/>
         <Pictures/>
+        if results.settled is some(report) { <Graph report={report}/> }
       </section>
       <aside class="readings">
         <WeatherForm/>

@@ -14,6 +14,10 @@ pub fn line_through(points: [Point]) -> Text {
   "M" + points.map(point => "{point.x.to_fixed(2)} {point.y.to_fixed(2)}").join("L")
 }
 
+pub fn lines_through(lines: [List<Point>]) -> Text {
+  lines.map(line => line_through(line)).join("")
+}
+
 // Covers the chosen cells, with one rectangle for each run of them along a row.
 pub fn area(is_inside: fn(Cell) -> Bool) -> Text {
   var path = ""

@@ -16,7 +16,7 @@ pub view Temperatures(field: Field) {
 }
 
 pub view FlowLines(flow: Flow) {
-  live path = flow.lines.map(line => shapes.line_through(line)).join("")
+  live path = shapes.lines_through(flow.lines)
 
   <path class="flow-lines" d={@path}/>
   <path class="sparks" d={@path}/>

@@ -1,0 +1,14 @@
+import ../rules/helpers { report_on, winter }
+import ../rules/junctions { Junction }
+
+test "a balcony's two rooms are side by side, and mirror each other" {
+  report = report_on(Junction.balcony.as_built(), winter)
+  profile = unroll(report, none)
+  points = profile.now.flat_map(line => line)
+  expect profile.now.size == 2 and profile.before.is_empty() and profile.cells.size == 102
+  for i, point in points {
+    expect point.x == F64(i) + 0.5 and point.y.is_near(points[101 - i].y, 1e-9)
+    expect -point.y == report.surface_near(profile.cells[i]).temperature
+    expect profile.lowest < -point.y <= profile.highest
+  }
+}

@@ -1,0 +1,27 @@
+import test_tabs { css }
+import ../steps { enter, open_plain_wall, paint }
+
+with test_tabs
+
+fn level_line(temperature: Str) -> Text {
+  "M" + List.filled_by(60, i => "{i}.50 -{temperature}").join("L")
+}
+
+test "the graph has the wall, the version to beat, and the levels for mold and dew" {
+  tab = open_plain_wall()
+  enter(tab, "Name for this version", "Bare")
+  paint(tab, "Insulation", (38, 0), (42, 59))
+  expect tab.attribute(css("path.now"), "d") == level_line("18.27")
+  expect tab.attribute(css("path.before"), "d") == level_line("11.75")
+  expect tab.attribute(css("rect.mold"), "y") == "-14.08"
+  expect tab.attribute(css("rect.dew"), "y") == "-10.68"
+  expect tab.attribute(css(".graph svg"), "viewBox") == "0 -20 60 11"
+  expect tab.texts(css(".graph span"))
+    == ["120 cm, unrolled", "Now", "Bare", "Mold", "Dew", "20.0 °C", "9.0 °C"]
+}
+
+test "pointing at the graph shows that place on the wall" {
+  tab = open_plain_wall()
+  tab.point_at(css(".graph svg"), 10.5, -15.0)
+  expect tab.count(css(`#built .cursor[x="37"][y="49"]`)) == 1
+}
