@@ -16,7 +16,16 @@ import ./units { degrees, watts }
 import ./verdicts
 
 // A version that isn't settled has none of the figures.
-data Row { position: Size, name: Text, coldest: F64?, damp: Size?, heat: F64?, verdict: Verdict? }
+data Row {
+  position: Size,
+  name: Text,
+  coldest: F64?,
+  damp: Size?,
+  moldy: Size?,
+  heat: F64?,
+  verdict: Verdict?,
+}
+
 pub Row is fields.Fields
 
 live rows = List.filled_by(versions.all.size, position => row_at(position))
@@ -25,6 +34,7 @@ live columns = [
   column("name", "Version", cell_class: "wrap"),
   column("coldest", "Coldest surface"),
   column("damp", "Damp cells"),
+  column("moldy", "Others that risk mold"),
   column("heat", "Heat flow"),
   column("verdict", "Verdict"),
   data_table.actions_column("Actions", width: 130),
@@ -37,6 +47,7 @@ fn row_at(position: Size) -> Row {
     name: versions.all[position].name,
     coldest: report?.coldest()?.temperature,
     damp: report?.damp.size,
+    moldy: report?.moldy().size,
     heat: report?.balance.entering,
     verdict: if report is some(settled) {
       versions.against_baseline(settled)?.verdict
@@ -74,6 +85,7 @@ view Entry(row: Row, field: Str) {
     </span>
     "coldest" => if row.coldest is some(coldest) { {degrees(coldest)} }
     "damp" => if row.damp is some(count) { "{count}" }
+    "moldy" => if row.moldy is some(count) { "{count}" }
     "heat" => if row.heat is some(heat) { {watts(heat)} } else { "Not settled" }
     "verdict" => {
       if row.name == versions.baseline?.name {

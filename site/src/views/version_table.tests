@@ -16,14 +16,14 @@ fn listed(tab: BrowserTab) -> List<Text> { tab.texts(css("tbody tr")) }
 test "every version is listed with its own figures, in the weather as it is now" {
   tab = open_with_two_versions()
   expect listed(tab) == [
-    "Bare 11.7 °C 0 39.6 W/m The one to beat Open",
-    "Wrapped Showing 18.3 °C 0 8.3 W/m Helps Open",
+    "Bare 11.7 °C 0 60 39.6 W/m The one to beat Open",
+    "Wrapped Showing 18.3 °C 0 0 8.3 W/m Helps Open",
   ]
   enter(tab, "Outdoors, °C", "-20")
   tab.reload()
   expect listed(tab) == [
-    "Bare 6.8 °C 60 63.4 W/m The one to beat Open",
-    "Wrapped Showing 17.2 °C 0 13.3 W/m Stops the dew Open",
+    "Bare 6.8 °C 60 0 63.4 W/m The one to beat Open",
+    "Wrapped Showing 17.2 °C 0 0 13.3 W/m Stops the dew Open",
   ]
   expect tab.count(css(".thumbnail .damp-cells rect")) == 60
 }
@@ -42,7 +42,7 @@ test "opening a version from a sorted table shows that one, and can be undone" {
 test "a version is deleted only once that's confirmed, and the drawing stays" {
   tab = open_with_two_versions()
   for step in ["Delete Wrapped", "Cancel", "Delete Bare", "Delete"] { tab.click(step) }
-  expect listed(tab) == ["Wrapped Showing 18.3 °C 0 8.3 W/m The one to beat Open"]
+  expect listed(tab) == ["Wrapped Showing 18.3 °C 0 0 8.3 W/m The one to beat Open"]
   for step in ["Delete Wrapped", "Delete"] { tab.click(step) }
   expect tab.is_visible("You haven't saved any yet.") and figures(tab)[4] == "8.3 W/m"
 }
