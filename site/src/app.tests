@@ -25,3 +25,32 @@ test "a plain wall's 39.6 W/m are drawn as 20 lines" {
   expect tab.attribute(css(".flow-lines"), "d")?.bytes.count(it => it == 'M') == 20
   expect tab.is_visible("Each line carries 2 W/m")
 }
+
+test "the page fits a phone and a tablet, even with a long name, and has one headline" {
+  tab = open_tab("/")
+  tab.type("Name for this version", "W".repeat(40))
+  tab.click("Save version")
+  tab.type("Version to compare with", "W".repeat(40))
+  tab.click("Open Insulated outside")
+  for width in [360, 700, 1000] {
+    tab.resize(width, 800)
+    expect not tab.overflows_horizontally(css("html, [role=tablist], .materials, .scale"))
+    expect tab.texts(css(".headline h2")) == ["The wall stays dry"]
+  }
+}
+
+test "saved data that's damaged gives way to the examples" {
+  tab = open_tab("/")
+  tab.store(:local, "weather", `{"indoor":20,"outdoor":-5,"humidity":0}`)
+  tab.store(:local, "drawings", `{"sheets":{"corner":"bbb"}}`)
+  tab.store(:local, "versions", "[")
+  tab.reload()
+  expect tab.texts(css("tbody strong")) == ["As built", "Patch in the corner", "Insulated outside"]
+  expect tab.texts(css("tbody .name"))[0] == "As built Showing"
+  expect tab.value("Humidity slider") == "55"
+}
+
+test "random use never breaks the page" {
+  set_time_limit(120s)
+  open_tab("/").run_random_steps(60)
+}

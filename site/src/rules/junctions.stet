@@ -6,8 +6,8 @@ import ./shelf { Shelf, Version }
 pub table Junction | label: Str     | description: Str {
   corner           | "Corner"       | "An outside corner of solid brick, seen from above."
   window           | "Window"       | "The side of a window in a brick wall, seen from above."
-  balcony          | "Balcony"      | "A concrete floor that runs out to make a balcony, seen from the side."
-  frame            | "Timber frame" | "An insulated timber wall with a steel post in it, seen from above."
+  balcony          | "Balcony"      | "A floor that runs out as a balcony, seen from the side."
+  frame            | "Timber frame" | "A timber wall with a steel post in it, seen from above."
   own              | "Your own"     | "A plain wall, for you to turn into your own junction."
 }
 

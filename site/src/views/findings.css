@@ -30,3 +30,7 @@ dl, dd { margin: 0 }
 
 .books { display: grid; font-size: 0.75rem; color: var(--muted-foreground) }
 .books .status { font-weight: 600; color: var(--foreground) }
+
+@media (max-width: 40rem) {
+  .findings .headline { display: none }
+}

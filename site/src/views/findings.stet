@@ -39,7 +39,7 @@ view Warnings(report: Report) {
   }
 }
 
-view Headline(report: Report, coldest: Surface) {
+pub view Headline(report: Report, coldest: Surface) {
   live is_damp = not report.damp.is_empty()
   live is_moldy = not @is_damp and not report.moldy().is_empty()
 

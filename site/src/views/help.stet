@@ -11,7 +11,9 @@ import ./units { centimeters }
 pub view Help() {
   var is_open = false
 
-  <button class="ghost" on.click={@is_open = true}><Icon name={icons.info}/>"How it works"</button>
+  <button class="ghost shrinks" on.click={@is_open = true}>
+    <Icon name={icons.info}/>"How it works"
+  </button>
   if @is_open {
     <dialog.Dialog class="help" aria-label="How it works" on.close={@is_open = false}>
       <div class="stack">

@@ -13,5 +13,6 @@ text { font-size: 1.9px; font-weight: 600; text-anchor: middle; dominant-baselin
 .cold-spot rect { fill: #14284b; stroke: #fff; stroke-width: 0.12 }
 .cold-spot text { fill: #fff }
 .old-spot { fill: #ffffff70; stroke: #14284b; stroke-width: 0.25; stroke-dasharray: 1 }
+.old-spot-name { fill: #fff; stroke: #14284b; stroke-width: 0.5; stroke-linejoin: round; paint-order: stroke }
 
 .cursor { fill: none; stroke: #fff; stroke-width: 0.2; filter: drop-shadow(0 0 0.15px #000) drop-shadow(0 0 0.15px #000) }

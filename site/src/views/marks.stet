@@ -62,6 +62,13 @@ pub view OldSpot(cell: Cell) {
   live spot = shapes.middle_of(cell)
 
   <circle class="old-spot" cx={@spot.x} cy={@spot.y} r="1.8" pathLength="16"/>
+  <text
+    class="old-spot-name"
+    x={@spot.x.clamp(5.0, F64(side) - 5.0)}
+    y={@spot.y + if @spot.y > 5.0 { -3.3 } else { 3.3 }}
+  >
+    "was here"
+  </text>
 }
 
 pub view Cursor(block: Block) {

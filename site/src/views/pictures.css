@@ -9,6 +9,9 @@ figcaption { margin-top: 0.5rem; font-size: 0.8125rem; color: var(--muted-foregr
 #built { touch-action: none; --outline: #2b2233; --on-room: #8a5a1c; --on-outdoors: #36587f }
 #thermal { --outline: #ffffff70; --on-room: #8a5a1c; --on-outdoors: #b4bdf0 }
 
+.nearby { display: none }
+
 @media (max-width: 40rem) {
   .pictures { grid-template-columns: 1fr }
+  .nearby { display: block }
 }

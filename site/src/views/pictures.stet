@@ -6,6 +6,7 @@ import ../state/hand
 import ../state/results
 import ../state/versions
 import ../state/wall
+import ./findings { Headline }
 import ./marks
 import ./probe { Probe }
 import ./textures
@@ -21,6 +22,11 @@ pub view Pictures() {
       </Picture>
       <figcaption><Probe/></figcaption>
     </figure>
+
+    // On a phone the findings are two screens down, so their headline is moved up to the painting.
+    if results.settled is some(report) and report.coldest() is some(coldest) {
+      <div class="nearby"><Headline report={report} coldest={coldest}/></div>
+    }
     <figure>
       <Picture id="thermal" label="Temperatures">
         if results.settled is some(report) { <thermal.Temperatures field={report.field}/> }

@@ -5,8 +5,8 @@
 .scale svg { flex: 1; min-width: 0; height: 0.625rem; border-radius: 3px }
 .scale small { margin-inline-start: 0.5rem; font-size: inherit }
 
-.flow-lines { fill: none; stroke: #ffffff50; stroke-width: 0.12 }
-.sparks { fill: none; stroke: #fff3d6; stroke-width: 0.4; stroke-linecap: round; stroke-dasharray: 0.1 4.9 }
+.flow-lines { fill: none; stroke: #ffffff66; stroke-width: 0.14 }
+.sparks { fill: none; stroke: #fff3d6; stroke-width: 0.5; stroke-linecap: round; stroke-dasharray: 0.1 4.9 }
 
 @media (prefers-reduced-motion: no-preference) {
   .sparks { animation: drift 1.6s linear infinite }

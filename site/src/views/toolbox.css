@@ -11,5 +11,8 @@
 
 @media (max-width: 52rem) {
   .materials { grid-template-columns: repeat(5, 1fr) }
-  .history { margin-inline-start: 0 }
+  .tools { column-gap: 0 }
+  .hint { display: none }
+  .brush-width { order: 1; flex-basis: 100% }
+  .history button { padding-inline: 0.5rem }
 }

@@ -59,13 +59,13 @@ pub view Tools() {
       </span>
     }
     <div class="history">
-      <button class="ghost" disabled={not wall.can_undo} on.click={wall.step_back()}>
+      <button class="ghost shrinks" disabled={not wall.can_undo} on.click={wall.step_back()}>
         <Icon name={icons.undo_2}/>"Undo"
       </button>
-      <button class="ghost" disabled={not wall.can_redo} on.click={wall.step_forward()}>
+      <button class="ghost shrinks" disabled={not wall.can_redo} on.click={wall.step_forward()}>
         <Icon name={icons.redo_2}/>"Redo"
       </button>
-      <button class="ghost" on.click={wall.redraw(wall.junction.as_built())}>
+      <button class="ghost shrinks" on.click={wall.redraw(wall.junction.as_built())}>
         <Icon name={icons.rotate_ccw}/>"Start over"
       </button>
     </div>
