@@ -54,3 +54,21 @@ test "random use never breaks the page" {
   set_time_limit(120s)
   open_tab("/").run_random_steps(60)
 }
+
+test "a corner's damp is marked on the cells each side of it, out of 35 along each wall" {
+  tab = open_tab("/")
+  tab.type("Humidity slider", "50")
+  expect tab.is_visible("6 of 70")
+  for line in 25..=27 {
+    expect tab.count(css("#built .damp-cells rect[x='24'][y='{line}']")) == 1
+    expect tab.count(css("#built .damp-cells rect[x='{line}'][y='24']")) == 1
+  }
+}
+
+test "the bands have the scale's colors, from dark and cold to light and warm" {
+  tab = open_tab("/")
+  in_scale = List.filled_by(20, i => tab.attribute(css(".scale rect[x='{i}']"), "fill"))
+  in_wall = List.filled_by(20, i => tab.attribute(css(".bands > :nth-child({i + 1})"), "fill"))
+  expect in_wall == in_scale
+  expect in_scale[0] == "rgb(24 20 72)" and in_scale[19] == "rgb(253 226 150)"
+}

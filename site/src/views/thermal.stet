@@ -9,10 +9,12 @@ import ./units { degrees }
 pub view Temperatures(field: Field) {
   <path class="room-air" d={shapes.area(cell => field.sheet.at(cell) == :room)}/>
   <path class="outdoor-air" d={shapes.area(cell => field.sheet.at(cell) == :outdoors)}/>
-  for band, path in bands.paths(field) key band {
-    (red, green, blue) = bands.color(band)
-    <path class="band" d={path} fill="rgb({red} {green} {blue})"/>
-  }
+  <g class="bands">
+    for band, path in bands.paths(field) key band {
+      (red, green, blue) = bands.color(band)
+      <path d={path} fill="rgb({red} {green} {blue})"/>
+    }
+  </g>
 }
 
 pub view FlowLines(flow: Flow) {
