@@ -64,3 +64,10 @@ test "no heat flows between equal airs, and in summer it flows inward" {
   expect figures(tab) == ["25.0 °C", "10.7 °C", "0 of 60", "0", "23.8 W/m"]
   expect tab.is_visible("Settled") and tab.is_visible("No dew forms however humid the room is.")
 }
+
+test "a temperature in Fahrenheit is answered with the limit" {
+  tab = open_plain_wall()
+  enter(tab, "Indoors, °C", "68")
+  tab.focus("Outdoors, °C")
+  expect tab.has_text(css("body"), "or equal to 50")
+}

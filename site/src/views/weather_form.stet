@@ -33,6 +33,8 @@ pub view WeatherForm() {
     <div class="input">
       <input
         type="number"
+        min="1"
+        max="100"
         aria-label="Humidity in the room, %"
         value={@humidity}
         on.change={climate.set_humidity(value)}
@@ -57,6 +59,8 @@ view Temperature(label: Str, degrees: Celsius, lowest: Int, highest: Int, on.cha
     <input
       type="number"
       step="any"
+      min="-50"
+      max="50"
       aria-label="{label}, °C"
       value={degrees}
       on.change={on.change(value)}
