@@ -6,6 +6,7 @@ import widgets/toasts
 import widgets/tooltips
 import ./rules/junctions { Junction }
 import ./state/results
+import ./state/solving { DirectSolver, Solver }
 import ./state/wall
 import ./views/commands
 import ./views/findings { Findings }
@@ -17,6 +18,8 @@ import ./views/toolbox
 import ./views/trial { Trial }
 import ./views/version_table { VersionTable }
 import ./views/weather_form { WeatherForm }
+
+with Solver = DirectSolver {}
 
 view Page() {
   var listener = shortcuts.Listener()

@@ -1,11 +1,11 @@
 // The answer for the wall that's showing. It's all derived, so it can never be out of date.
 import ../rules/field { Field }
 import ../rules/report { Report, assess }
-import ../rules/solver { solve }
 import ./climate
+import ./solving { Solver }
 import ./wall
 
-live chills = solve(wall.sheet)
+live chills = Solver.solve(wall.sheet)
 
 pub live outcome = assess(Field(wall.sheet, climate.current, @chills))
 pub live settled: Report? = @outcome.report()

@@ -6,9 +6,9 @@ import ../rules/field { Field }
 import ../rules/junctions { Junction }
 import ../rules/report { Report, assess }
 import ../rules/shelf { Shelf }
-import ../rules/solver { solve }
 import ./climate
 import ./results
+import ./solving { Solver }
 import ./wall
 
 // A junction that still has just its examples isn't here.
@@ -21,7 +21,7 @@ live shelf = @saved.value.by_junction.get(wall.junction) else wall.junction.firs
 pub live has_save_failed = @saved.has_failed
 pub live all = @shelf.versions
 pub live has_drawing = @all.any(version => version.sheet == wall.sheet)
-live chills = @all.map(version => solve(version.sheet))
+live chills = @all.map(version => Solver.solve(version.sheet))
 
 // These are in the order of `all`. A version that doesn't settle has none.
 pub live reports: List<Report?> = List.filled_by(@all.size, i => report_on(i))
