@@ -27,6 +27,31 @@ test "a wall that's slightly too cold takes in more than it gives off" {
   expect not balance.is_settled()
 }
 
+// A timber post, 2 cm square, has the room above it and to its left, and the outdoors on its other
+// sides. It's given a temperature of 5 °C, which is a little too cold.
+test "each edge that meets air is counted once, whichever way it faces" {
+  sheet = Sheet.filled(:room)
+    .plus(:outdoors, columns: (30, 59), rows: (30, 59))
+    .plus(:timber, columns: (30, 30), rows: (30, 30))
+  balance = Balance.measure(Field(sheet, winter, List.filled(cell_count, 0.75)))
+  entering = 2.0 * 0.02 * 15.0 / (0.25 + 0.01 / 0.13)
+  leaving = 2.0 * 0.02 * 5.0 / (0.04 + 0.01 / 0.13)
+  expect balance.entering.is_near(entering, 1e-9) and balance.leaving.is_near(leaving, 1e-9)
+  expect balance.astray.is_near(entering - leaving, 1e-9)
+}
+
+// The room holds a bar of two cells, at 15 °C and 5 °C. Heat passes between them, but only what
+// comes from the air has entered the wall.
+test "heat that passes between solid cells neither enters nor leaves" {
+  sheet = Sheet.filled(:room).plus(:brick, columns: (0, 1), rows: (0, 0))
+  var chills = List.filled(cell_count, 0.25)
+  chills[cell_at(1, 0)] = 0.75
+  balance = Balance.measure(Field(sheet, winter, chills))
+  (film, passed) = (0.02 / (0.25 + 0.01 / 0.77), 0.77 * 10.0)
+  expect balance.entering.is_near(film * (5.0 + 2.0 * 15.0), 1e-9) and balance.leaving == 0.0
+  expect balance.astray.is_near((passed - film * 5.0) + (passed + film * 2.0 * 15.0), 1e-9)
+}
+
 test "two errors that cancel out aren't settled" {
   var chills = List.filled(cell_count, steady_chill)
   chills[cell_at(10, 5)] += 0.01

@@ -25,6 +25,8 @@ pub fn resistance(material: Material) -> F64 {
 // Returns the heat that passes between two neighbors for each degree between them, in W/(m·K).
 // Drafts aren't modeled, so none passes from air to air.
 pub fn conductance(a: Material, b: Material) -> F64 {
+  claim 0.0 <= result <= 100.0
+
   if a.is_air() and b.is_air() { return 0.0 }
   cell_meters / (resistance(a) + resistance(b))
 }

@@ -9,6 +9,11 @@ pub type Field { pub readonly sheet: Sheet, pub readonly weather: Weather, tempe
   claim @temperatures.size == cell_count
   // No cell is warmer than the warmest air, or colder than the coldest.
   claim every temperature in @temperatures { is_between_airs(temperature, @weather) }
+  // Each air is at the temperature that was entered for it, whatever the solver proposed.
+  claim every cell in 0..cell_count {
+    (if @sheet.at(cell) == :room { @temperatures[cell] == @weather.indoor })
+      and (if @sheet.at(cell) == :outdoors { @temperatures[cell] == @weather.outdoor })
+  }
 
 pub spec fn is_between_airs(temperature: F64, weather: Weather) -> Bool {
   weather.outdoor <= temperature <= weather.indoor
@@ -28,6 +33,8 @@ pub fn Field.new(take sheet: Sheet, weather: Weather, chills: [F64]) -> Field {
 
 fn chilled(material: Material, chill: F64, weather: Weather) -> F64 {
   claim is_between_airs(result, weather)
+  claim if material == :room { result == weather.indoor }
+  claim if material == :outdoors { result == weather.outdoor }
 
   match material {
     :room => weather.indoor
@@ -64,6 +71,33 @@ pub fn Field.on_edge(self, cell: Cell, direction: Direction) -> F64 {
 
 // Returns the heat that leaves a cell by one edge, in W/m. It's negative if heat comes in there.
 pub fn Field.outflow(self, cell: Cell, direction: Direction) -> F64 {
+  // Heat never runs from cold to warm, and none crosses the edge of the sheet.
+  claim match neighbor(cell, direction) {
+    some(next) => if @at(cell) >= @at(next) { result >= 0.0 } else { result <= 0.0 }
+    none => result == 0.0
+  }
+
   next = neighbor(cell, direction) else return 0.0
   conductance(@sheet.at(cell), @sheet.at(next)) * (@at(cell) - @at(next))
+}
+
+// No heat is made or lost on its way from one cell to the next.
+pub proof fn heat_is_passed_on(
+  field: Field,
+  cell: Cell,
+  forth: Direction,
+  next: Cell,
+  back: Direction,
+) {
+  require neighbor(cell, forth) == next and neighbor(next, back) == cell
+  claim (field.outflow(cell, forth) + field.outflow(next, back)).abs() <= 1e-9
+
+  (here, there) = (field.sheet.at(cell), field.sheet.at(next))
+  prove identical(conductance(here, there), conductance(there, here))
+  flows_cancel(conductance(here, there), field.at(cell), field.at(next))
+}
+
+proof fn flows_cancel(link: F64, a: F64, b: F64) {
+  require 0.0 <= link <= 100.0, -50.0 <= a <= 50.0, -50.0 <= b <= 50.0
+  claim (link * (a - b) + link * (b - a)).abs() <= 1e-9
 }

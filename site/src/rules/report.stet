@@ -15,6 +15,8 @@ pub type Report {
 }
   // The heat that enters and the heat that leaves agree, within the tolerance that the page states.
   claim (@balance.entering - @balance.leaving).abs() <= 0.001
+  // Those totals are this field's own, and its cells' errors add up to no more than that either.
+  claim identical(@balance, Balance.measure(@field)) and @balance.astray <= 0.001
   claim every surface in @surfaces { is_between_airs(surface.temperature, @field.weather) }
   // Every indoor surface cell at or below the dew point is listed just once, and no other cell is.
   claim every cell in 0..cell_count { @damp.has(cell) == gathers_dew(@field, cell) }
@@ -35,6 +37,8 @@ pub fn assess(take field: Field) -> Outcome {
   claim if result is :settled(report) {
     identical(report.field, old field) and identical(report.balance, Balance.measure(old field))
   }
+
+  claim if result is :unsettled(refused) { identical(refused, Balance.measure(old field)) }
 
   balance = Balance.measure(field)
   if not balance.is_settled() { return :unsettled(balance) }
