@@ -77,7 +77,11 @@ pub fn Block.has(self, cell: Cell) -> Bool {
 }
 
 // Returns how many cells apart two are, in a straight line.
-pub fn distance(a: Cell, b: Cell) -> F64 {
+pub fn distance(a: Cell, b: Cell) -> F64 { F64(squared_distance(a, b)).sqrt() }
+
+pub fn squared_distance(a: Cell, b: Cell) -> Int {
+  claim result >= 0 and (result == 0) == (a == b)
+
   (across, down) = (column_of(a) - column_of(b), row_of(a) - row_of(b))
-  F64(across * across + down * down).sqrt()
+  across * across + down * down
 }

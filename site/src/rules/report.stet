@@ -2,7 +2,7 @@
 // Report, and there's no way to make one from a field that doesn't balance.
 import ./balance { Balance }
 import ./field { Field, is_between_airs }
-import ./grid { Cell, Direction, cell_count, neighbor }
+import ./grid { Cell, Direction, cell_count, neighbor, squared_distance }
 
 // A solid cell that shares an edge with the room's air, and the temperature on that edge.
 pub data Surface { cell: Cell, temperature: F64 }
@@ -18,17 +18,56 @@ pub type Report {
   // Those totals are this field's own, and its cells' errors add up to no more than that either.
   claim identical(@balance, Balance.measure(@field)) and @balance.astray <= 0.001
   claim every surface in @surfaces { is_between_airs(surface.temperature, @field.weather) }
+  // Every indoor surface cell is listed just once, at its own temperature, and no other cell is.
+  claim every cell in 0..cell_count {
+    @surfaces.any(surface => surface.cell == cell) == is_indoor_surface(@field, cell)
+  }
+  claim is_in_order(@surfaces)
+  claim @surfaces.size == range_list(0, cell_count).count(cell => is_indoor_surface(@field, cell))
+  claim every surface in @surfaces {
+    is_own_temperature(@field, surface.cell, surface.temperature)
+  }
   // Every indoor surface cell at or below the dew point is listed just once, and no other cell is.
   claim every cell in 0..cell_count { @damp.has(cell) == gathers_dew(@field, cell) }
   claim @damp.size == range_list(0, cell_count).count(cell => gathers_dew(@field, cell))
 
 pub type Outcome = settled(Report) | unsettled(Balance)
 
+spec fn is_indoor_edge(field: Field, cell: Int, direction: Direction) -> Bool {
+  0 <= cell < cell_count
+    and field.sheet.at(cell).is_solid()
+    and neighbor(cell, direction) is some(next)
+    and field.sheet.at(next) == :room
+}
+
+spec fn is_indoor_surface(field: Field, cell: Int) -> Bool {
+  any direction: Direction { is_indoor_edge(field, cell, direction) }
+}
+
+// Whether the cell has an indoor edge that's at or below this temperature.
+spec fn is_as_cold_as(field: Field, cell: Int, limit: F64) -> Bool {
+  any direction: Direction {
+    is_indoor_edge(field, cell, direction) and field.on_edge(cell, direction) <= limit
+  }
+}
+
 spec fn gathers_dew(field: Field, cell: Int) -> Bool {
-  0 <= cell < cell_count and field.sheet.at(cell).is_solid() and any direction: Direction {
-    neighbor(cell, direction) is some(next)
-      and field.sheet.at(next) == :room
-      and field.on_edge(cell, direction) <= field.weather.dew_point()
+  is_as_cold_as(field, cell, field.weather.dew_point())
+}
+
+// Whether this is the temperature on the coldest of the cell's indoor edges.
+spec fn is_own_temperature(field: Field, cell: Cell, temperature: F64) -> Bool {
+  (any direction: Direction {
+    is_indoor_edge(field, cell, direction) and temperature == field.on_edge(cell, direction)
+  })
+    and every direction: Direction {
+      if is_indoor_edge(field, cell, direction) { temperature <= field.on_edge(cell, direction) }
+    }
+}
+
+spec fn is_in_order(surfaces: [Surface]) -> Bool {
+  every later in 0..surfaces.size {
+    every earlier in 0..later { surfaces[earlier].cell < surfaces[later].cell }
   }
 }
 
@@ -54,11 +93,22 @@ fn surface_temperature(field: Field, cell: Cell) -> F64? {
   claim if result is some(temperature) { is_between_airs(temperature, field.weather) }
   claim (result is some(temperature) and temperature <= field.weather.dew_point())
     == gathers_dew(field, cell)
+  claim (result is not none) == is_indoor_surface(field, cell)
+  claim if result is some(temperature) { is_own_temperature(field, cell, temperature) }
 
   Direction.all.filter_map(direction => face_temperature(field, cell, direction)).min()
 }
 
 fn find_surfaces(field: Field) -> List<Surface> {
+  claim every cell in 0..cell_count {
+    result.any(surface => surface.cell == cell) == is_indoor_surface(field, cell)
+  }
+
+  claim is_in_order(result)
+  claim result.size == range_list(0, cell_count).count(cell => is_indoor_surface(field, cell))
+  claim every surface in result { is_own_temperature(field, surface.cell, surface.temperature) }
+  claim every surface in result { is_between_airs(surface.temperature, field.weather) }
+
   var surfaces = List<Surface>()
   for cell in 0..cell_count {
     temperature = surface_temperature(field, cell) else continue
@@ -93,6 +143,23 @@ pub fn Report.coldest(self) -> Surface? {
     every surface in @surfaces { coldest.temperature <= surface.temperature }
   }
 
+  // The figure is a real surface's, and the cell that's marked is as cold, but for rounding.
+  claim if result is some(coldest) { @surfaces.any(it => it.temperature == coldest.temperature) }
+  claim if result is some(coldest) {
+    @surfaces.any(
+      it => it.cell == coldest.cell and it.temperature.is_near(coldest.temperature, 1e-9)
+    )
+  }
+
+  // No part of the wall that the room touches is colder than the person is told.
+  claim every cell in 0..cell_count {
+    every direction: Direction {
+      if is_indoor_edge(@field, cell, direction) {
+        result is some(coldest) and coldest.temperature <= @field.on_edge(cell, direction)
+      }
+    }
+  }
+
   // In a symmetric wall, only rounding tells two spots apart. Taking the first keeps the mark
   // still.
   lowest = try @surfaces.min_by(surface => surface.temperature)
@@ -102,13 +169,29 @@ pub fn Report.coldest(self) -> Surface? {
 
 // Returns the surface cells that are above the dew point, but cold enough for mold.
 pub fn Report.moldy(self) -> List<Cell> {
+  claim every cell in 0..cell_count {
+    result.has(cell)
+      == (is_as_cold_as(@field, cell, @field.weather.mold_point()) and not @damp.has(cell))
+  }
+
+  claim every later in 0..result.size {
+    every earlier in 0..later { result[earlier] != result[later] }
+  }
+
   (dew_point, mold_point) = (@field.weather.dew_point(), @field.weather.mold_point())
-  @surfaces.filter(it => dew_point < it.temperature <= mold_point).map(it => it.cell)
+  @surfaces
+    .filter(it => it.temperature <= mold_point and not (it.temperature <= dew_point))
+    .map(it => it.cell)
 }
 
 // A patch buries the surface that it's laid on, so this finds what has taken that surface's place.
 pub fn Report.surface_near(self, cell: Cell) -> Surface {
   require not @surfaces.is_empty()
+  claim if is_indoor_surface(@field, cell) { result.cell == cell }
+  claim @surfaces.has(result)
+  claim every other in @surfaces {
+    squared_distance(result.cell, cell) <= squared_distance(other.cell, cell)
+  }
 
-  @surfaces.min_by(surface => grid.distance(surface.cell, cell)) else panic("there are surfaces")
+  @surfaces.min_by(surface => squared_distance(surface.cell, cell)) else panic("there are surfaces")
 }

@@ -44,6 +44,11 @@ fn Weather.temperature_for(self, humidity: Humidity) -> F64 {
 
 // Returns the highest humidity of the room at which a surface stays above the dew point.
 pub fn Weather.highest_dry_humidity(self, surface: F64) -> Humidity? {
+  claim if result is some(humidity) { surface > Weather { ..self, humidity }.dew_point() }
+  claim every humidity in 1..=100 {
+    if humidity > (result else 0) { not (surface > Weather { ..self, humidity }.dew_point()) }
+  }
+
   for humidity in reverse 1..=100 {
     if surface > Weather { ..self, humidity }.dew_point() { return humidity }
   }
