@@ -1,6 +1,6 @@
 // Whether a change to a wall helps, or merely moves its cold spot.
 import ./grid { Cell }
-import ./report { Report, Surface }
+import ./report { Report, Surface, coldest_is_nearest_itself }
 
 // A difference of less than this many degrees is too small to call a change.
 pub const noticeable = 0.2
@@ -18,12 +18,61 @@ pub data Comparison {
 
 type Trend = better | level | worse
 
-// The reports have to be for the same weather. Returns none if either has no indoor surface.
+// These give the verdicts as README.md does. They write out its 0.2 °C, and use none of the code
+// that judges, so that a slip there can't change both.
+spec fn is_warmer(found: Comparison) -> Bool {
+  found.to.temperature - found.from.temperature >= 0.2
+}
+
+spec fn is_colder(found: Comparison) -> Bool {
+  found.to.temperature - found.from.temperature <= -0.2
+}
+
+spec fn is_taken_over(before: Report, after: Report, found: Comparison) -> Bool {
+  if before.surfaces.is_empty() or after.surfaces.is_empty() { return false }
+  old_spot_now = after.surface_near(found.from.cell).temperature
+  new_spot_then = before.surface_near(found.to.cell).temperature
+  old_spot_now >= max(found.from.temperature, found.to.temperature) + 0.2
+    and new_spot_then >= found.from.temperature + 0.2
+}
+
+spec fn is_deserved(before: Report, after: Report, found: Comparison) -> Bool {
+  (was_damp, is_damp) = (before.damp.size > 0, after.damp.size > 0)
+  is_moved = was_damp == is_damp
+    and is_taken_over(before, after, found)
+    and (is_damp or not is_warmer(found))
+  is_weighed = was_damp == is_damp and not is_moved
+  gains = is_warmer(found) or after.damp.size < before.damp.size
+  loses = is_colder(found) or after.damp.size > before.damp.size
+  match found.verdict {
+    :cured => was_damp and not is_damp
+    :moved => is_moved
+    :helps => is_weighed and gains and not loses
+    :worse => (is_damp and not was_damp) or (is_weighed and loses and not gains)
+    :mixed => is_weighed and gains and loses
+    :unchanged => is_weighed and not gains and not loses
+  }
+}
+
+// Returns none if either has no indoor surface.
 pub fn compare(before: Report, after: Report) -> Comparison? {
+  require before.field.weather == after.field.weather
   claim (result is none) == (before.surfaces.is_empty() or after.surfaces.is_empty())
   claim if result is some(found) {
     (found.verdict == :cured) == (before.damp.size > 0 and after.damp.size == 0)
   }
+
+  claim if result is some(found) {
+    before.coldest() == found.from
+      and after.coldest() == found.to
+      and found.damp_before == before.damp.size
+      and found.damp_after == after.damp.size
+  }
+
+  claim if result is some(found) { is_deserved(before, after, found) }
+
+  // Nobody is told that the cold spot has moved while it's on the same cell.
+  claim if result is some(found) and found.verdict == :moved { found.from.cell != found.to.cell }
 
   // Nobody is told that a repair helps if it spreads the damp, or makes the cold spot colder.
   claim if result is some(found) and found.verdict == :helps {
@@ -32,9 +81,27 @@ pub fn compare(before: Report, after: Report) -> Comparison? {
   }
 
   (from, to) = (try before.coldest(), try after.coldest())
+  proof coldest_is_nearest_itself(after, to)
+  prove to.temperature + 0.1 <= max(from.temperature, to.temperature) + 0.2
   (damp_before, damp_after) = (before.damp.size, after.damp.size)
   verdict = judge(damp_before, damp_after, warmth(from, to), has_moved(before, after, from, to))
   Comparison { verdict, from, to, damp_before, damp_after }
+}
+
+pub proof fn doing_nothing_is_no_change(report: Report) {
+  claim if compare(report, report) is some(found) { found.verdict == :unchanged }
+}
+
+// Nobody can be led in a circle, by being praised for a repair and again for undoing it.
+pub proof fn undoing_a_repair_never_helps(before: Report, after: Report) {
+  require before.field.weather == after.field.weather
+  claim if compare(before, after) is some(done) and compare(after, before) is some(undone) {
+    done.verdict is not (:cured | :helps) or undone.verdict is not (:cured | :helps)
+  }
+
+  if before.coldest() is some(from) and after.coldest() is some(to) {
+    prove to.temperature - from.temperature < 0.2 or from.temperature - to.temperature < 0.2
+  }
 }
 
 fn judge(damp_before: Size, damp_after: Size, cold_spot: Trend, is_moved: Bool) -> Verdict {

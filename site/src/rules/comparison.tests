@@ -46,3 +46,43 @@ test "less damp around a colder spot is mixed" {
 test "there's nothing to compare without a room" {
   expect compare(report_on(brick_wall(), winter), report_on(Sheet.filled(:brick), winter)) is none
 }
+
+// A room between two brick walls, each this many cells thick. By hand, a surface is 0.4155 of the
+// way to the outdoor temperature behind 12 cells, and 0.3983 behind 13. So that one cell is worth
+// 0.196 °C when the airs are 11.4 °C apart, and 0.203 °C when they're 11.8 °C apart.
+fn two_walls(left: Int, right: Int) -> Sheet {
+  Sheet.filled(:outdoors)
+    .plus(:brick, columns: (25 - left, 34 + right))
+    .plus(:room, columns: (25, 34))
+}
+
+// Returns the verdicts when that cell is worth just under 0.2 °C, and just over.
+fn either_side_of_noticeable(before: Sheet, after: Sheet, humidity: Humidity) -> List<Verdict> {
+  [8.6, 8.2].filter_map(outdoor => {
+    weather = Weather { indoor: 20.0, outdoor, humidity }
+    compare(report_on(before, weather), report_on(after, weather))?.verdict
+  })
+}
+
+test "a wall has to get 0.2 °C warmer to be helped, or that much colder to be worse" {
+  (thin, thick, humidity) = (two_walls(12, 12), two_walls(13, 13), each(20, 100))
+  expect either_side_of_noticeable(thin, thick, humidity) == [:unchanged, :helps]
+  expect either_side_of_noticeable(thick, thin, humidity) == [:unchanged, :worse]
+}
+
+test "the cold spot has moved only if the old one has warmed by 0.2 °C" {
+  expect either_side_of_noticeable(two_walls(12, 20), two_walls(13, 12), 20) == [:unchanged, :moved]
+}
+
+test "the cold spot has moved only if the new one used to be 0.2 °C warmer" {
+  expect either_side_of_noticeable(two_walls(12, 13), two_walls(20, 12), 20) == [:unchanged, :moved]
+}
+
+test "the cold spot has moved only if the new one is 0.2 °C colder than the old one is now" {
+  expect either_side_of_noticeable(two_walls(6, 20), two_walls(13, 12), 100) == [:helps, :moved]
+}
+
+test "a cold spot that moves and brings the first damp is worse" {
+  expect compared(two_walls(12, 20), two_walls(20, 6), 45).verdict == :worse
+  expect compared(two_walls(12, 20), two_walls(20, 6), each(20, 55)).verdict == :moved
+}

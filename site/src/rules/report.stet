@@ -151,6 +151,8 @@ pub fn Report.coldest(self) -> Surface? {
     )
   }
 
+  claim if result is some(coldest) { -50.0 <= coldest.temperature <= 50.0 }
+
   // No part of the wall that the room touches is colder than the person is told.
   claim every cell in 0..cell_count {
     every direction: Direction {
@@ -194,4 +196,20 @@ pub fn Report.surface_near(self, cell: Cell) -> Surface {
   }
 
   @surfaces.min_by(surface => squared_distance(surface.cell, cell)) else panic("there are surfaces")
+}
+
+// The cell that's marked as coldest is its own nearest surface.
+pub proof fn coldest_is_nearest_itself(report: Report, coldest: Surface) {
+  require report.coldest() == coldest
+  claim report.surface_near(coldest.cell).temperature < coldest.temperature + 0.1
+
+  near = report.surface_near(coldest.cell)
+  prove is_indoor_surface(report.field, coldest.cell)
+  prove near.cell == coldest.cell
+  prove every it in report.surfaces {
+    if it.cell == near.cell { it.temperature == near.temperature }
+  }
+
+  prove near.temperature.is_near(coldest.temperature, 1e-9)
+  prove -50.0 <= near.temperature <= 50.0
 }

@@ -49,3 +49,17 @@ test "a version that the browser can't keep isn't called saved" {
   tab.click("Save version")
   expect tab.count(css(".toast[data-kind=success]")) == 0
 }
+
+test "a repair that changes nothing indoors, or both helps and hurts, isn't shown as a success" {
+  tab = open_plain_wall()
+  tab.type("Humidity slider", "70")
+  enter(tab, "Name for this version", "Bare")
+  paint(tab, "Insulation", (3, 7), (8, 7))
+  expect tab.texts(css(".verdict .badge.muted")) == ["No real change"]
+
+  // The lined part dries out, but the wall is colder than before where the lining stops.
+  paint(tab, "Insulation", (38, 0), (42, 59))
+  paint(tab, "Room air", (38, 28), (42, 31))
+  expect tab.texts(css(".verdict .badge.warning")) == ["Helps and hurts"]
+  expect tab.count(css(".old-spot")) == 0
+}
