@@ -1,5 +1,6 @@
 // What the tests of several files share.
 import ./field { Field }
+import ./materials { Material }
 import ./report { Report, assess }
 import ./sheet { Sheet }
 import ./solver { solve }
@@ -15,4 +16,18 @@ pub fn brick_wall() -> Sheet {
 
 pub fn report_on(sheet: Sheet, weather: Weather) -> Report {
   assess(Field(sheet, weather, solve(sheet))).report() else panic("it didn't settle")
+}
+
+// The conductivities are written out again, so that a slip in materials.stet can't change both
+// sides of a test. Open air has none.
+pub table conductivity_by_hand(material: Material) -> F64? {
+  :brick => 0.77
+  :timber => 0.13
+  :insulation => 0.035
+  :concrete => 2.3
+  :plaster => 0.5
+  :steel => 50.0
+  :glazing => 0.037
+  :gap => 0.22
+  :room or :outdoors => none
 }

@@ -1,6 +1,7 @@
 import ./balance { Balance }
 import ./field { Field }
 import ./grid { Block, cell_at }
+import ./helpers { conductivity_by_hand, report_on }
 import ./materials { Material }
 import ./weather { Weather }
 
@@ -21,6 +22,74 @@ test "a layered wall matches the sum of its resistances, upright or lying down" 
   expect Balance.measure(solved(each(upright, lying))).entering.is_near(flux * 1.2, 1e-8)
   expect solved(upright).on_edge(cell_at(21, 30), :right).is_near(20.0 - flux * 0.25, 1e-8)
   expect solved(lying).on_edge(cell_at(0, 21), :down).is_near(-5.0 + flux * 0.04, 1e-8)
+}
+
+type Solid = Material where it.is_solid()
+type Thickness = Int where 1 <= it <= 9
+type Layers = List<(Solid, Thickness)> where 1 <= it.size <= 6
+
+// The layers go from the outdoors to the room, and their thicknesses are in cells.
+fn layered(layers: Layers, is_upright: Bool) -> Sheet {
+  var lines: List<Material> = [:outdoors]
+  for (material, cells) in layers { lines.grow_by(cells, material) }
+  var sheet = Sheet.filled(:room)
+  for line, material in lines {
+    sheet = if is_upright {
+      sheet.plus(material, columns: (line, line))
+    } else {
+      sheet.plus(material, rows: (line, line))
+    }
+  }
+
+  sheet
+}
+
+// A flat wall's resistance, in m²·K/W, gives its heat and the temperature of all its surface.
+fn expect_resistance(sheet: Sheet, weather: Weather, resistance: F64) {
+  report = report_on(sheet, weather)
+  flux = (weather.indoor - weather.outdoor) / resistance
+  expect report.balance.entering.is_near(flux.abs() * 1.2, 1e-6)
+  expect report.surfaces.size == 60
+  expect report.surfaces.all(it => it.temperature.is_near(weather.indoor - flux * 0.25, 1e-6))
+}
+
+test "walls with timber, glazing and an air gap match their sums by hand" {
+  is_upright = each(true, false)
+  expect_resistance(layered([(:timber, 5)], is_upright), winter, 0.29 + 0.10 / 0.13)
+  expect_resistance(layered([(:glazing, 1)], is_upright), winter, 0.29 + 0.02 / 0.037)
+  expect_resistance(
+    layered([(:brick, 5), (:gap, 2), (:brick, 5), (:plaster, 1)], is_upright),
+    winter,
+    0.29 + 0.20 / 0.77 + 0.04 / 0.22 + 0.02 / 0.5,
+  )
+  expect_resistance(
+    layered([(:steel, 1), (:insulation, 4), (:concrete, 8)], is_upright),
+    winter,
+    0.29 + 0.02 / 50.0 + 0.08 / 0.035 + 0.16 / 2.3,
+  )
+}
+
+fn resistance_without_films(material: Solid, cells: Thickness) -> F64 {
+  25.0 * 1.2 / Balance.measure(solved(layered([(material, cells)], true))).entering - 0.29
+}
+
+// A window's U is quoted with films of 0.13 and 0.04, and a closed cavity resists 0.18 (ISO 6946).
+test "glazing acts as a double pane, and an air gap as a closed cavity" {
+  expect (1.0 / (0.13 + resistance_without_films(:glazing, 1) + 0.04)).is_near(1.4, 0.01)
+  expect resistance_without_films(:gap, 2).is_near(0.18, 0.005)
+}
+
+test "any layers match the sum of their resistances, in any weather" (
+  layers: Layers,
+  is_upright: Bool,
+  weather: Weather,
+) {
+  set_time_limit(120s)
+  resistances = layers.map(
+    ((material, cells)) => 0.02 * F64(cells)
+      / (conductivity_by_hand(material) else panic("it's air"))
+  )
+  expect_resistance(layered(layers, is_upright), weather, 0.04 + resistances.sum() + 0.25)
 }
 
 // Beyond its two flat walls, a square corner passes 0.559 times the conductivity for each degree
