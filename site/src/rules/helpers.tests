@@ -21,13 +21,13 @@ pub fn report_on(sheet: Sheet, weather: Weather) -> Report {
 // The conductivities are written out again, so that a slip in materials.stet can't change both
 // sides of a test. Open air has none.
 pub table conductivity_by_hand(material: Material) -> F64? {
-  :brick => 0.77
-  :timber => 0.13
-  :insulation => 0.035
-  :concrete => 2.3
-  :plaster => 0.5
-  :steel => 50.0
-  :glazing => 0.037
-  :gap => 0.22
+  :brick             => 0.77
+  :timber            => 0.13
+  :insulation        => 0.035
+  :concrete          => 2.3
+  :plaster           => 0.5
+  :steel             => 50.0
+  :glazing           => 0.037
+  :gap               => 0.22
   :room or :outdoors => none
 }

@@ -41,10 +41,11 @@ test "a digit that's typed in a field doesn't change the material" {
   expect tab.texts(css(".materials [aria-pressed=true]")) == ["Insulation"]
 }
 
-test "the help states the tolerance and lists the keys" {
+test "the help states the tolerance, warns about corners and lists the keys" {
   tab = open_plain_wall()
   tab.click("How it works")
   expect tab.has_text(css("dialog"), "within 0.001 W/m") and tab.is_visible("Cancel a stroke")
+  expect tab.has_text(css("dialog"), "the very tip of a corner is colder than it's shown")
   tab.click("Close")
   expect tab.count(css("dialog")) == 0
 }

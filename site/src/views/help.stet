@@ -51,6 +51,12 @@ view Method() {
     "and the errors of all the cells add up to no more than that."
   </p>
   <p>
+    <strong>"Leave a margin. "</strong>
+    "A surface is read halfway along each cell, so the very tip of a corner is colder than it's shown. "
+    "When it's 25 °C colder outdoors, that's by about 0.6 °C in brick, and by over 3 °C where glass meets its frame. "
+    "So a thin line of dew can form there, even if no cell is marked."
+  </p>
+  <p>
     <strong>"What's left out. "</strong>
     "Leaks, rising damp, drafts, sunshine, and the extra chill where a corner meets a ceiling. "
     "Moisture inside the wall is left out too, and indoor insulation can make that worse, "

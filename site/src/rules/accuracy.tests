@@ -1,0 +1,61 @@
+// How far the page's 2 cm cells can be from the truth. README.md quotes these figures, so change
+// it with them.
+import ./fine_model { second_opinion }
+import ./helpers { report_on }
+import ./junctions { Junction }
+import ./materials { Material }
+import ./sheet { Sheet }
+import ./weather { cold_night }
+
+// The second opinion has squares of 5 mm.
+const splits = 4
+
+fn coldest_on_page(sheet: Sheet) -> F64 {
+  report_on(sheet, cold_night).coldest()?.temperature else panic("there's no surface")
+}
+
+test "the Corner as built reads 8.0 °C, and its tip is really at 7.4 °C" {
+  set_time_limit(120s)
+  sheet = Junction.corner.as_built()
+  expect coldest_on_page(sheet).is_near(8.02, 0.005)
+
+  // Halving the squares no longer changes the answer, so that's the true figure.
+  for finer in [2, splits] {
+    expect second_opinion(sheet, finer).coldest.is_near(7.39, 0.01)
+  }
+}
+
+// Each row has a version's position, and how much warmer its coldest spot reads than it really is.
+const examples: List<(Junction, Size, F64)> = [
+  (:corner, 0, 0.63), (:corner, 1, 0.36), (:corner, 2, 0.22),
+  (:window, 0, 0.79), (:window, 1, -0.06), (:window, 2, 3.32),
+  (:balcony, 0, 0.39), (:balcony, 1, 0.42), (:balcony, 2, 0.0),
+  (:frame, 0, 0.04), (:frame, 1, 0.14), (:frame, 2, -0.05),
+]
+
+test "each example's coldest spot and heat are as near a second opinion as README.md says" {
+  set_time_limit(120s)
+  (junction, position, too_warm_by) = each(examples)
+  sheet = junction.first_shelf().versions[position].sheet
+  opinion = second_opinion(sheet, splits)
+  expect (coldest_on_page(sheet) - opinion.coldest).is_near(too_warm_by, 0.01)
+
+  // The cells understate the heat, and most of all around steel.
+  share = report_on(sheet, cold_night).balance.entering / opinion.heat
+  expect (if junction == :frame { 0.94 } else { 0.99 }) <= share <= 1.0
+}
+
+test "a corner of one material reads warmer the thinner it is, and the better it insulates" {
+  set_time_limit(120s)
+  (material, cells, too_warm_by) = each(
+    (Material.concrete, 5, 0.27),
+    (Material.brick, 5, 0.63),
+    (Material.timber, 5, 1.45),
+    (Material.timber, 1, 2.14),
+    (Material.glazing, 1, 3.04),
+  )
+  sheet = Sheet.filled(:outdoors)
+    .plus(material, columns: (25 - cells, 59), rows: (25 - cells, 59))
+    .plus(:room, columns: (25, 59), rows: (25, 59))
+  expect (coldest_on_page(sheet) - second_opinion(sheet, splits).coldest).is_near(too_warm_by, 0.01)
+}
