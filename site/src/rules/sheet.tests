@@ -40,3 +40,9 @@ test "a sheet reads back as it was saved" (blocks: List<(Block, Material)>) {
 test "text of the wrong length, or with an unknown letter, isn't a sheet" {
   expect Sheet.read("b".repeat(3599) + each("", "bb", "?", "é")) is none
 }
+
+test "a drawing that was saved earlier still has the same materials" {
+  sheet = Sheet.read("bticpsgaro".repeat(360)) else panic("it isn't a sheet")
+  expect List.filled_by(10, column => sheet.at(cell_at(column, 0)))
+    == [:brick, :timber, :insulation, :concrete, :plaster, :steel, :glazing, :gap, :room, :outdoors]
+}

@@ -15,3 +15,9 @@ test "the baseline stays with its version, and goes back to the first when that'
   _ = shelf.save("c", empty_room)
   expect shelf.baseline() == 0
 }
+
+test "a saved shelf is read back, unless two of its versions have the same name" {
+  saved = json.encode(Shelf(["one", "two"].map(name => Version { name, sheet: empty_room })))
+  expect json.try_decode<Shelf>(saved)?.versions.size == 2
+  expect json.try_decode<Shelf>(saved.replace("two", "one")) is none
+}

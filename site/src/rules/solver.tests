@@ -1,3 +1,4 @@
+import random
 import ./balance { Balance }
 import ./field { Field }
 import ./grid { Block, cell_at }
@@ -122,4 +123,20 @@ test "a sheet of steel with one cell of each air settles" {
     .plus(:outdoors, columns: (59, 59), rows: (59, 59))
   balance = Balance.measure(solved(sheet))
   expect balance.is_settled() and balance.entering.is_near(25.0 * 0.04 / 0.29, 0.1)
+}
+
+// Blocks seldom make specks, sealed pockets or cells that meet only at a corner.
+test "a speckled painting settles in the harshest weather" (
+  seed: u16,
+  palette: (Material, Material, Material),
+) {
+  set_time_limit(120s)
+  var rng = random.new(Int(seed))
+  materials = [palette.0, palette.1, palette.2, Material.steel]
+  text = List.filled_by(cell_count, _ => materials[rng.below(4)].letter).utf8_lossy()
+  sheet = Sheet.read(text) else panic("it isn't a sheet")
+  chills = solve(sheet)
+  expect chills.all(chill => -1e-8 <= chill <= 1.0 + 1e-8)
+  harshest = Weather { indoor: 50.0, outdoor: -50.0, humidity: 50 }
+  expect Balance.measure(Field(sheet, harshest, chills)).is_settled()
 }

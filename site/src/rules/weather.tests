@@ -25,3 +25,20 @@ test "a surface stays dry until the dew point reaches it" {
   expect weather.highest_dry_humidity(25.0) == 100
   expect weather.highest_dry_humidity(-45.0) is none
 }
+
+// This is Buck's formula, in hPa over liquid water, and not the one that the page uses.
+fn saturation(celsius: F64) -> F64 {
+  6.1121 * ((18.678 - celsius / 234.5) * celsius / (257.14 + celsius)).exp()
+}
+
+test "in any room from 0 to 40 °C, the dew and mold points are within 0.1 °C by another formula" {
+  for indoor in 0..=40 {
+    for humidity in 20..=100 {
+      weather = room(F64(indoor), humidity)
+      vapor = saturation(F64(indoor)) * F64(humidity) / 100.0
+      (dew, mold) = (weather.dew_point(), weather.mold_point())
+      expect saturation(dew - 0.1) < vapor < saturation(dew + 0.1)
+      expect saturation(mold - 0.1) < vapor / 0.8 < saturation(mold + 0.1)
+    }
+  }
+}

@@ -1,4 +1,7 @@
 import test_tabs { css, open_tab }
+import ../rules/helpers { report_on }
+import ../rules/junctions { Junction }
+import ../rules/weather { cold_night }
 import ../steps { enter, figures, open_plain_wall }
 
 with test_tabs
@@ -70,4 +73,20 @@ test "a temperature in Fahrenheit is answered with the limit" {
   enter(tab, "Indoors, °C", "68")
   tab.focus("Outdoors, °C")
   expect tab.has_text(css("body"), "or equal to 50")
+}
+
+test "every damp cell of a lopsided junction is marked where it is, and counted" {
+  junction = each(Junction.window, Junction.frame)
+  report = report_on(junction.as_built(), cold_night)
+  tab = open_tab("/")
+  tab.click(junction.label)
+  expect figures(tab)[2] == "{report.damp.size} of {report.surfaces.size}"
+  expect figures(tab)[3] == "{report.moldy().size}"
+  for picture in ["#built", "#thermal"] {
+    expect tab.count(css("{picture} .moldy-cells rect")) == report.moldy().size
+    for cell in report.damp {
+      mark = "rect[x='{cell % 60}'][y='{cell / 60}'][width='1'][height='1']"
+      expect tab.is_visible(css("{picture} .damp-cells {mark}"))
+    }
+  }
 }

@@ -14,3 +14,12 @@ test "the probe reads a cell, a surface and the size of a box" {
   hold(tab, (9, 20), (5, 9))
   expect tab.texts(css(".probe")) == ["10 cm × 24 cm"]
 }
+
+test "the probe calls a surface dry, at risk or damp, as the humidity rises" {
+  tab = open_plain_wall()
+  for (humidity, state) in [("47", "dry"), ("48", "at risk of mold"), ("60", "damp")] {
+    tab.type("Humidity slider", humidity)
+    point(tab, 37, 9)
+    expect tab.texts(css(".probe")) == ["Brick: 11.7 °C on its surface, {state}"]
+  }
+}
