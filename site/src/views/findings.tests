@@ -2,7 +2,7 @@ import test_tabs { css, open_tab }
 import ../rules/helpers { report_on }
 import ../rules/junctions { Junction }
 import ../rules/weather { cold_night }
-import ../steps { enter, figures, open_plain_wall }
+import ../steps { enter, figures, open_plain_wall, paint }
 
 with test_tabs
 
@@ -89,4 +89,13 @@ test "every damp cell of a lopsided junction is marked where it is, and counted"
       expect tab.is_visible(css("{picture} .damp-cells {mark}"))
     }
   }
+}
+
+test "every cell is marked even when hundreds are damp" {
+  tab = open_plain_wall()
+  for column in [42, 46, 50, 54] { paint(tab, "Timber", (column, 0), (column, 59)) }
+  tab.type("Humidity slider", "100")
+  expect figures(tab)[2] == "300 of 300" and tab.is_visible("Damp on 300 cells")
+  expect tab.count(css("#built .damp-cells rect")) == 300
+  expect tab.count(css("#thermal .damp-cells rect")) == 300
 }
