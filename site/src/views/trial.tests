@@ -63,3 +63,21 @@ test "a repair that changes nothing indoors, or both helps and hurts, isn't show
   expect tab.texts(css(".verdict .badge.warning")) == ["Helps and hurts"]
   expect tab.count(css(".old-spot")) == 0
 }
+
+test "a drawing with a hole or with no outdoor air isn't called dry, or a cure" {
+  (material, left, note) =
+    each(("Room air", 20, "Open to the outdoors"), ("Brick", 0, "No outdoor air"))
+  tab = open_plain_wall()
+  tab.type("Humidity slider", "70")
+  enter(tab, "Name for this version", "Bare")
+  paint(tab, "Timber", (50, 5), (52, 7))
+  paint(tab, material, (left, 0), (37, 59))
+  enter(tab, "Name for this version", "Slip")
+  expect tab.count(css(".badge.success, .headline")) == 0
+  expect tab.texts(css("tbody tr"))[1] == "Slip Showing 20.0 °C 0 0 0.0 W/m {note} Open"
+  expect tab.texts(css(".trial p"))
+    == ["To be compared, both need a whole wall between the two airs, and have to be settled."]
+
+  // A phone has the warning beside the painting, where the headline would be.
+  expect tab.count(css(".nearby .alert")) == 1
+}
