@@ -1,6 +1,7 @@
 // Whether a change to a wall helps, or merely moves its cold spot.
 import ./grid { Cell }
 import ./report { Report, Surface, coldest_is_nearest_itself }
+import ./sheet { keeps_out_the_cold }
 
 // A difference of less than this many degrees is too small to call a change.
 pub const noticeable = 0.2
@@ -26,6 +27,10 @@ spec fn is_warmer(found: Comparison) -> Bool {
 
 spec fn is_colder(found: Comparison) -> Bool {
   found.to.temperature - found.from.temperature <= -0.2
+}
+
+spec fn is_whole_wall(report: Report) -> Bool {
+  not report.surfaces.is_empty() and keeps_out_the_cold(report.field.sheet)
 }
 
 spec fn is_taken_over(before: Report, after: Report, found: Comparison) -> Bool {
@@ -54,10 +59,12 @@ spec fn is_deserved(before: Report, after: Report, found: Comparison) -> Bool {
   }
 }
 
-// Returns none if either has no indoor surface.
+// Returns none unless both are whole walls.
 pub fn compare(before: Report, after: Report) -> Comparison? {
   require before.field.weather == after.field.weather
-  claim (result is none) == (before.surfaces.is_empty() or after.surfaces.is_empty())
+
+  // Leaving out the wall or the cold is no repair, so it gets no verdict. Everything else gets one.
+  claim (result is not none) == (is_whole_wall(before) and is_whole_wall(after))
   claim if result is some(found) {
     (found.verdict == :cured) == (before.damp.size > 0 and after.damp.size == 0)
   }

@@ -32,6 +32,17 @@ pub fn Sheet.faces(self, cell: Cell, direction: Direction, air: Material) -> Boo
   @at(cell).is_solid() and neighbor(cell, direction) is some(next) and @at(next) == air
 }
 
+// There's outdoor air, and the room's air never meets it.
+pub spec fn keeps_out_the_cold(sheet: Sheet) -> Bool {
+  (any cell in 0..cell_count { sheet.at(cell) == :outdoors }) and every cell in 0..cell_count {
+    every direction: Direction {
+      if sheet.at(cell) == :room and neighbor(cell, direction) is some(next) {
+        sheet.at(next) != :outdoors
+      }
+    }
+  }
+}
+
 // Whether the room's air meets the outdoor air anywhere, with no wall between them.
 pub fn Sheet.has_hole(self) -> Bool {
   grid.cells_where(cell => @at(cell) == :room).any(cell => {
