@@ -87,6 +87,7 @@ pub fn compare(before: Report, after: Report) -> Comparison? {
       and not (found.to.temperature - found.from.temperature <= -0.2)
   }
 
+  if before.flaw() is not none or after.flaw() is not none { return none }
   (from, to) = (try before.coldest(), try after.coldest())
   proof coldest_is_nearest_itself(after, to)
   prove to.temperature + 0.1 <= max(from.temperature, to.temperature) + 0.2

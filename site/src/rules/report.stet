@@ -3,6 +3,7 @@
 import ./balance { Balance }
 import ./field { Field, is_between_airs }
 import ./grid { Cell, Direction, cell_count, neighbor, squared_distance }
+import ./sheet { keeps_out_the_cold }
 
 // A solid cell that shares an edge with the room's air, and the temperature on that edge.
 pub data Surface { cell: Cell, temperature: F64 }
@@ -30,6 +31,9 @@ pub type Report {
   // Every indoor surface cell at or below the dew point is listed just once, and no other cell is.
   claim every cell in 0..cell_count { @damp.has(cell) == gathers_dew(@field, cell) }
   claim @damp.size == range_list(0, cell_count).count(cell => gathers_dew(@field, cell))
+
+// What keeps a drawing from being a whole wall. It may then look dry, but that means nothing.
+pub type Flaw = no_surface | no_outdoors | hole
 
 pub type Outcome = settled(Report) | unsettled(Balance)
 
@@ -135,6 +139,14 @@ fn find_damp(field: Field) -> List<Cell> {
 
 pub fn Outcome.report(self) -> read Report? {
   if self is :settled(report) { report } else { none }
+}
+
+pub fn Report.flaw(self) -> Flaw? {
+  claim (result is none) == (not @surfaces.is_empty() and keeps_out_the_cold(@field.sheet))
+
+  if @surfaces.is_empty() { return :no_surface }
+  if not @field.sheet.has(:outdoors) { return :no_outdoors }
+  if @field.sheet.has_hole() { :hole } else { none }
 }
 
 pub fn Report.coldest(self) -> Surface? {

@@ -45,11 +45,14 @@ pub spec fn keeps_out_the_cold(sheet: Sheet) -> Bool {
 
 // Whether the room's air meets the outdoor air anywhere, with no wall between them.
 pub fn Sheet.has_hole(self) -> Bool {
-  grid.cells_where(cell => @at(cell) == :room).any(cell => {
-    Direction.all.any(
-      direction => neighbor(cell, direction) is some(next) and @at(next) == :outdoors
-    )
-  })
+  for cell in 0..cell_count {
+    if @at(cell) != :room { continue }
+    for direction in Direction.all {
+      if neighbor(cell, direction) is some(next) and @at(next) == :outdoors { return true }
+    }
+  }
+
+  false
 }
 
 pub fn Sheet.has(self, material: Material) -> Bool { @cells.has(material) }

@@ -65,7 +65,9 @@ test "the totals that don't agree are given as they are"
 
 test "a version that doesn't settle has no figures, and no verdict rests on it"
     with test_tabs, Solver = FaultySolver { fault: :slight } {
-  no_verdict: List<Text> = ["To be compared, both need an indoor surface that has settled."]
+  no_verdict: List<Text> = [
+    "To be compared, both need a whole wall between the two airs, and have to be settled.",
+  ]
   tab = open_plain_wall()
   tab.type("Humidity slider", "60")
   enter(tab, "Name for this version", "Sound")

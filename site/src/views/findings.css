@@ -32,5 +32,5 @@ dl, dd { margin: 0 }
 .books .status { font-weight: 600; color: var(--foreground) }
 
 @media (max-width: 40rem) {
-  .findings .headline { display: none }
+  .findings :is(.headline, .alert.warning) { display: none }
 }

@@ -1,16 +1,15 @@
 // The results, in words and figures.
 import icons { Icon }
 import ../rules/balance { Balance, tolerance }
-import ../rules/report { Outcome, Report, Surface }
+import ../rules/report { Flaw, Outcome, Report, Surface }
 import ./units { degrees, watts }
 
 pub view Findings(outcome: Outcome) {
   <section class="findings" aria-label="Results">
     match outcome {
       :settled(report) => {
-        <Warnings report={report}/>
+        <Summary report={report}/>
         if report.coldest() is some(coldest) {
-          <Headline report={report} coldest={coldest}/>
           <Figures report={report} coldest={coldest}/>
         }
         <Books balance={report.balance}/>
@@ -23,23 +22,22 @@ pub view Findings(outcome: Outcome) {
   </section>
 }
 
-view Warnings(report: Report) {
-  if report.surfaces.is_empty() {
-    <p class="alert warning">
-      "There's no indoor surface to check. Paint a wall with room air against it."
-    </p>
-  } else if not report.field.sheet.has(:outdoors) {
-    <p class="alert warning">
-      "There's no outdoor air, so the heat has nowhere to go. Paint some."
-    </p>
-  } else if report.field.sheet.has_hole() {
-    <p class="alert warning">
-      "The room is open to the outdoors. Drafts aren't counted, so close the hole."
-    </p>
+// A drawing that isn't a whole wall gets a warning in place of its headline.
+pub view Summary(report: Report) {
+  if report.flaw() is some(flaw) {
+    <p class="alert warning">{advice(flaw)}</p>
+  } else if report.coldest() is some(coldest) {
+    <Headline report={report} coldest={coldest}/>
   }
 }
 
-pub view Headline(report: Report, coldest: Surface) {
+table advice(flaw: Flaw) -> Str {
+  :no_surface  => "There's no indoor surface to check. Paint a wall with room air against it."
+  :no_outdoors => "There's no outdoor air, so the heat has nowhere to go. Paint some."
+  :hole        => "The room is open to the outdoors. Drafts aren't counted, so close the hole."
+}
+
+view Headline(report: Report, coldest: Surface) {
   live is_damp = not report.damp.is_empty()
   live is_moldy = not @is_damp and not report.moldy().is_empty()
 

@@ -6,7 +6,7 @@ import ../state/hand
 import ../state/results
 import ../state/versions
 import ../state/wall
-import ./findings { Headline }
+import ./findings { Summary }
 import ./marks
 import ./probe { Probe }
 import ./textures
@@ -24,8 +24,8 @@ pub view Pictures() {
     </figure>
 
     // On a phone the findings are two screens down, so their headline is moved up to the painting.
-    if results.settled is some(report) and report.coldest() is some(coldest) {
-      <div class="nearby"><Headline report={report} coldest={coldest}/></div>
+    if results.settled is some(report) {
+      <div class="nearby"><Summary report={report}/></div>
     }
     <figure>
       <Picture id="thermal" label="Temperatures">

@@ -27,7 +27,9 @@ pub view Trial() {
           <p>{verdicts.explain(found)}</p>
         </div>
       } else {
-        <p>"To be compared, both need an indoor surface that has settled."</p>
+        <p>
+          "To be compared, both need a whole wall between the two airs, and have to be settled."
+        </p>
       }
     } else {
       <p>"Save the wall as it's built. Then change it, and you'll see here whether that helps."</p>

@@ -6,7 +6,7 @@ import widgets/dialog
 import widgets/toasts
 import ../rules/comparison { Verdict }
 import ../rules/grid { side }
-import ../rules/report { Report }
+import ../rules/report { Flaw, Report }
 import ../rules/shelf { Version }
 import ../state/versions
 import ../state/wall
@@ -88,7 +88,9 @@ view Entry(row: Row, field: Str) {
     "moldy" => if row.moldy is some(count) { "{count}" }
     "heat" => if row.heat is some(heat) { {watts(heat)} } else { "Not settled" }
     "verdict" => {
-      if row.name == versions.baseline?.name {
+      if versions.reports[row.position]?.flaw() is some(flaw) {
+        <span class="badge warning">{title(flaw)}</span>
+      } else if row.name == versions.baseline?.name {
         <span class="muted">"The one to beat"</span>
       } else if row.verdict is some(verdict) {
         <verdicts.Badge verdict={verdict}/>
@@ -96,6 +98,12 @@ view Entry(row: Row, field: Str) {
     }
     else => <Buttons version={version}/>
   }
+}
+
+table title(flaw: Flaw) -> Str {
+  :no_surface  => "No indoor surface"
+  :no_outdoors => "No outdoor air"
+  :hole        => "Open to the outdoors"
 }
 
 view Thumbnail(version: Version, report: Report?) {
