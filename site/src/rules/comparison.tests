@@ -1,5 +1,6 @@
 import ./grid { row_of }
 import ./helpers { brick_wall, report_on, winter }
+import ./junctions { Junction }
 import ./sheet { Sheet }
 import ./weather { Humidity, Weather }
 
@@ -85,4 +86,11 @@ test "the cold spot has moved only if the new one is 0.2 °C colder than the old
 test "a cold spot that moves and brings the first damp is worse" {
   expect compared(two_walls(12, 20), two_walls(20, 6), 45).verdict == :worse
   expect compared(two_walls(12, 20), two_walls(20, 6), each(20, 55)).verdict == :moved
+}
+
+test "a patch moves a balcony's cold spot, whether it's above the slab or below" {
+  balcony = Junction.balcony.as_built()
+  patched = balcony.plus(:insulation, columns: (34, 36), rows: each((22, 24), (35, 37)))
+  found = compared(balcony, patched, 55)
+  expect found.verdict == :moved and grid.distance(found.from.cell, found.to.cell) < 5.0
 }
