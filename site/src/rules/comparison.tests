@@ -1,4 +1,4 @@
-import ./grid { row_of }
+import ./grid { Block, Cell, cell_at, cell_count, column_of, row_of, side }
 import ./helpers { brick_wall, report_on, winter }
 import ./junctions { Junction }
 import ./sheet { Sheet }
@@ -93,4 +93,50 @@ test "a patch moves a balcony's cold spot, whether it's above the slab or below"
   patched = balcony.plus(:insulation, columns: (34, 36), rows: each((22, 24), (35, 37)))
   found = compared(balcony, patched, 55)
   expect found.verdict == :moved and grid.distance(found.from.cell, found.to.cell) < 5.0
+}
+
+type Mirror = left_to_right | top_to_bottom | diagonal
+
+fn mirrored(sheet: Sheet, mirror: Mirror) -> Sheet {
+  letters = List.filled_by(cell_count, cell => {
+    (column, row) = (column_of(cell), row_of(cell))
+    sheet.at(match mirror {
+      :left_to_right => cell_at(side - 1 - column, row)
+      :top_to_bottom => cell_at(column, side - 1 - row)
+      :diagonal => cell_at(row, column)
+    }).letter
+  })
+
+  Sheet.read(letters.utf8_lossy()) else panic("it isn't a sheet")
+}
+
+type Reach = Int where 1 <= it <= 6
+type Rank = Int where 0 <= it < 6
+
+// Lays insulation in the room's air, around one of the wall's few coldest cells.
+fn patched_near(sheet: Sheet, rank: Rank, across: Reach, down: Reach) -> Sheet {
+  spot = report_on(sheet, winter).surfaces.sorted_by(it => it.temperature)[rank].cell
+  var patched = sheet
+  for cell in grid.cells_where(it => sheet.at(it) == :room) {
+    is_near = (column_of(cell) - column_of(spot)).abs() <= across
+      and (row_of(cell) - row_of(spot)).abs() <= down
+    if is_near { patched.paint(Block.between(cell, cell), :insulation) }
+  }
+
+  patched
+}
+
+test "a repair and its mirror image get the same verdict" (
+  junction: Junction,
+  rank: Rank,
+  across: Reach,
+  down: Reach,
+  mirror: Mirror,
+  humidity: Humidity,
+) {
+  set_time_limit(120s)
+  before = junction.as_built()
+  after = patched_near(before, rank, across, down)
+  expect compared(mirrored(before, mirror), mirrored(after, mirror), humidity).verdict
+    == compared(before, after, humidity).verdict
 }
