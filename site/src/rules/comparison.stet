@@ -1,6 +1,6 @@
 // Whether a change to a wall helps, or merely moves its cold spot.
-import ./grid { Cell }
-import ./report { Report, Surface, coldest_is_nearest_itself }
+import ./grid { squared_distance }
+import ./report { Report, Surface, cold_spots_are_nearest_themselves }
 import ./sheet { keeps_out_the_cold }
 
 // A difference of less than this many degrees is too small to call a change.
@@ -8,7 +8,8 @@ pub const noticeable = 0.2
 
 pub type Verdict = cured | helps | moved | mixed | worse | unchanged
 
-// `from` and `to` are the coldest surfaces before and after.
+// `from` and `to` are the coldest surfaces before and after. If several are equally cold and one
+// has moved, they're the two ends of that move.
 pub data Comparison {
   verdict: Verdict,
   from: Surface,
@@ -33,18 +34,18 @@ spec fn is_whole_wall(report: Report) -> Bool {
   not report.surfaces.is_empty() and keeps_out_the_cold(report.field.sheet)
 }
 
-spec fn is_taken_over(before: Report, after: Report, found: Comparison) -> Bool {
+spec fn is_taken_over(before: Report, after: Report, from: Surface, to: Surface) -> Bool {
   if before.surfaces.is_empty() or after.surfaces.is_empty() { return false }
-  old_spot_now = after.surface_near(found.from.cell).temperature
-  new_spot_then = before.surface_near(found.to.cell).temperature
-  old_spot_now >= max(found.from.temperature, found.to.temperature) + 0.2
-    and new_spot_then >= found.from.temperature + 0.2
+  (was, is_now) = (from.temperature, to.temperature)
+  (any cell in before.cold_spots() {
+    after.surface_near(cell).temperature >= max(was, is_now) + 0.2
+  }) and any cell in after.cold_spots() { before.surface_near(cell).temperature >= was + 0.2 }
 }
 
 spec fn is_deserved(before: Report, after: Report, found: Comparison) -> Bool {
   (was_damp, is_damp) = (before.damp.size > 0, after.damp.size > 0)
   is_moved = was_damp == is_damp
-    and is_taken_over(before, after, found)
+    and is_taken_over(before, after, found.from, found.to)
     and (is_damp or not is_warmer(found))
   is_weighed = was_damp == is_damp and not is_moved
   gains = is_warmer(found) or after.damp.size < before.damp.size
@@ -70,8 +71,10 @@ pub fn compare(before: Report, after: Report) -> Comparison? {
   }
 
   claim if result is some(found) {
-    before.coldest() == found.from
-      and after.coldest() == found.to
+    before.coldest()?.temperature == found.from.temperature
+      and after.coldest()?.temperature == found.to.temperature
+      and before.cold_spots().has(found.from.cell)
+      and after.cold_spots().has(found.to.cell)
       and found.damp_before == before.damp.size
       and found.damp_after == after.damp.size
   }
@@ -88,16 +91,23 @@ pub fn compare(before: Report, after: Report) -> Comparison? {
   }
 
   if before.flaw() is not none or after.flaw() is not none { return none }
-  (from, to) = (try before.coldest(), try after.coldest())
-  proof coldest_is_nearest_itself(after, to)
-  prove to.temperature + 0.1 <= max(from.temperature, to.temperature) + 0.2
+  coldest = (try before.coldest(), try after.coldest())
+  proof cold_spots_are_nearest_themselves(before, coldest.0)
+  move = find_move(before, after, coldest.0, coldest.1)
+  (from, to) = move else coldest
   (damp_before, damp_after) = (before.damp.size, after.damp.size)
-  verdict = judge(damp_before, damp_after, warmth(from, to), has_moved(before, after, from, to))
+  verdict = judge(damp_before, damp_after, warmth(from, to), move is not none)
   Comparison { verdict, from, to, damp_before, damp_after }
 }
 
 pub proof fn doing_nothing_is_no_change(report: Report) {
   claim if compare(report, report) is some(found) { found.verdict == :unchanged }
+
+  if report.coldest() is some(coldest) {
+    cold_spots_are_nearest_themselves(report, coldest)
+    prove not is_taken_over(report, report, coldest, coldest)
+    prove find_move(report, report, coldest, coldest) is none
+  }
 }
 
 // Nobody can be led in a circle, by being praised for a repair and again for undoing it.
@@ -143,11 +153,24 @@ table weigh(cold_spot: Trend, damp: Trend) -> Verdict {
   _                 | _                 => :mixed
 }
 
-// The old cold spot has warmed up, and a place that used to be warmer has taken over. Going by
-// temperatures, and not by distance, keeps a tie between two spots from counting as a move.
-fn has_moved(before: Report, after: Report, from: Surface, to: Surface) -> Bool {
-  old_spot_now = after.surface_near(from.cell).temperature
-  new_spot_then = before.surface_near(to.cell).temperature
-  old_spot_now >= max(from.temperature, to.temperature) + noticeable
-    and new_spot_then >= from.temperature + noticeable
+// Returns an old cold spot that has warmed up, and a place that used to be warmer and has taken
+// over. Going by temperatures, and not by distance, keeps a tie between two spots from counting as
+// a move.
+fn find_move(before: Report, after: Report, from: Surface, to: Surface) -> (Surface, Surface)? {
+  require not before.surfaces.is_empty(), not after.surfaces.is_empty()
+  claim (result is not none) == is_taken_over(before, after, from, to)
+  claim if result is some((old_spot, new_spot)) {
+    identical(old_spot.temperature, from.temperature)
+      and identical(new_spot.temperature, to.temperature)
+      and before.cold_spots().has(old_spot.cell)
+      and after.cold_spots().has(new_spot.cell)
+      and before.surface_near(new_spot.cell).temperature >= from.temperature + 0.2
+  }
+
+  new_spot = try after.cold_spots()
+    .first_where(cell => before.surface_near(cell).temperature >= from.temperature + noticeable)
+  warmed = max(from.temperature, to.temperature) + noticeable
+  old_spots = before.cold_spots().filter(cell => after.surface_near(cell).temperature >= warmed)
+  old_spot = try old_spots.min_by(cell => squared_distance(cell, new_spot))
+  (Surface { ..from, cell: old_spot }, Surface { ..to, cell: new_spot })
 }

@@ -181,6 +181,20 @@ pub fn Report.coldest(self) -> Surface? {
   Surface { cell: first.cell, temperature: lowest.temperature }
 }
 
+// Returns every cell that's as cold as the coldest, but for rounding. A symmetric wall has several.
+pub fn Report.cold_spots(self) -> List<Cell> {
+  claim every cell in 0..cell_count {
+    result.has(cell)
+      == (@coldest() is some(coldest)
+        and @surfaces.any(
+          it => it.cell == cell and it.temperature.is_near(coldest.temperature, 1e-9)
+        ))
+  }
+
+  coldest = @coldest() else return []
+  @surfaces.filter(it => it.temperature.is_near(coldest.temperature, 1e-9)).map(it => it.cell)
+}
+
 // Returns the surface cells that are above the dew point, but cold enough for mold.
 pub fn Report.moldy(self) -> List<Cell> {
   claim every cell in 0..cell_count {
@@ -199,6 +213,7 @@ pub fn Report.moldy(self) -> List<Cell> {
 }
 
 // A patch buries the surface that it's laid on, so this finds what has taken that surface's place.
+// Of several that are equally near, it's the coldest.
 pub fn Report.surface_near(self, cell: Cell) -> Surface {
   require not @surfaces.is_empty()
   claim if is_indoor_surface(@field, cell) { result.cell == cell }
@@ -207,13 +222,27 @@ pub fn Report.surface_near(self, cell: Cell) -> Surface {
     squared_distance(result.cell, cell) <= squared_distance(other.cell, cell)
   }
 
-  @surfaces.min_by(surface => squared_distance(surface.cell, cell)) else panic("there are surfaces")
+  @surfaces.min_by(surface => (squared_distance(surface.cell, cell), surface.temperature))
+    else panic("there are surfaces")
 }
 
-// The cell that's marked as coldest is its own nearest surface, so that's hardly any warmer.
-pub proof fn coldest_is_nearest_itself(report: Report, coldest: Surface) {
+// A cold spot is its own nearest surface, so that's never noticeably warmer than the coldest.
+pub proof fn cold_spots_are_nearest_themselves(report: Report, coldest: Surface) {
   require report.coldest() == coldest
-  claim report.surface_near(coldest.cell).temperature < coldest.temperature + 0.1
+  claim every cell in report.cold_spots() {
+    report.surface_near(cell).temperature < coldest.temperature + 0.2
+  }
 
-  prove -50.0 <= report.surface_near(coldest.cell).temperature <= 50.0
+  prove every cell in report.cold_spots() {
+    report.surface_near(cell).temperature < coldest.temperature + 0.2
+  } by {
+    prove report.surface_near(cell).cell == cell
+    prove report.surface_near(cell).temperature.is_near(coldest.temperature, 1e-9)
+    rounding_is_slight(report.surface_near(cell).temperature, coldest.temperature)
+  }
+}
+
+proof fn rounding_is_slight(a: F64, b: F64) {
+  require -50.0 <= b <= 50.0, a.is_near(b, 1e-9)
+  claim a < b + 0.2
 }
