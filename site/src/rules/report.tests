@@ -32,3 +32,13 @@ test "a surface that's outdoors is never damp" {
 test "a field that doesn't balance gets no report" {
   expect assess(Field(brick_wall(), winter, List.filled(cell_count, 0.5))) is :unsettled(_)
 }
+
+// Two boards line a brick corner, and only touch at its tip. The finer solver puts that at 1 °C.
+test "dew is found at the tip of a corner, though the boards each side of it are warm" {
+  sheet = Sheet.filled(:outdoors)
+    .plus(:brick, columns: (15, 59), rows: (15, 59))
+    .plus(:insulation, columns: (25, 59), rows: (22, 24))
+    .plus(:insulation, columns: (22, 24), rows: (25, 59))
+    .plus(:room, columns: (25, 59), rows: (25, 59))
+  expect report_on(sheet, winter).damp == [cell_at(25, 24), cell_at(24, 25)]
+}

@@ -99,3 +99,12 @@ test "every cell is marked even when hundreds are damp" {
   expect tab.count(css("#built .damp-cells rect")) == 300
   expect tab.count(css("#thermal .damp-cells rect")) == 300
 }
+
+// The finer solver finds 8.2 °C there, and the dew point is 10.7 °C.
+test "a window that's lined up to the frame is still damp where the glass meets it" {
+  tab = open_tab("/")
+  tab.click("Window")
+  tab.click("Open Lined up to the frame")
+  expect tab.count(css(`#built .damp-cells rect[x="39"][y="25"]`)) == 1
+  expect tab.texts(css(".verdict .badge")) != ["Stops the dew"]
+}
