@@ -59,3 +59,25 @@ test "a corner of one material reads warmer the thinner it is, and the better it
     .plus(:room, columns: (25, 59), rows: (25, 59))
   expect (coldest_on_page(sheet) - second_opinion(sheet, splits).coldest).is_near(too_warm_by, 0.01)
 }
+
+type Solid = Material where it.is_solid()
+type Thickness = Int where 1 <= it <= 4
+
+// Each board is let into one wall, and they meet only at the tip unless `is_lapped`. The corner is
+// small, so that the second opinion is quick.
+test "no corner of three materials reads noticeably warmer than it is, or 3 °C colder" (
+  wall: Solid,
+  upper_board: Solid,
+  left_board: Solid,
+  cells: Thickness,
+  is_lapped: Bool,
+) {
+  set_time_limit(120s)
+  (back, end) = (54 - cells, if is_lapped { 54 - cells } else { 54 })
+  sheet = Sheet.filled(:outdoors)
+    .plus(wall, columns: (49, 59), rows: (49, 59))
+    .plus(upper_board, columns: (end, 59), rows: (back, 53))
+    .plus(left_board, columns: (back, 53), rows: (54, 59))
+    .plus(:room, columns: (54, 59), rows: (54, 59))
+  expect -3.0 < coldest_on_page(sheet) - second_opinion(sheet, 2).coldest < 0.2
+}
