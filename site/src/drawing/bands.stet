@@ -1,7 +1,6 @@
 // The thermal picture, as bands of color that are laid over each other from cold to warm.
-import ../rules/conduction { resistance }
 import ../rules/field { Field }
-import ../rules/grid { Cell, cell_at, cell_count, column_of, row_of, side }
+import ../rules/grid { Cell, Corner, cell_count, column_of, row_of, side }
 import ./shapes { Point }
 
 pub const band_count = 20
@@ -12,7 +11,7 @@ const ramp = [
   (218.0, 74.0, 84.0), (248.0, 148.0, 62.0), (253.0, 226.0, 150.0),
 ]
 
-type Corner { point: Point, temperature: F64 }
+type Reading { point: Point, temperature: F64 }
 
 pub fn color(band: Int) -> (F64, F64, F64) {
   position = F64(band * (ramp.size - 1)) / F64(band_count - 1)
@@ -30,7 +29,7 @@ fn mix(from: F64, to: F64, share: F64) -> F64 { from + (to - from) * share }
 // Returns a path for each band. It covers all of the wall that's in that band or a warmer one.
 pub fn paths(field: Field) -> List<Text> {
   lattice =
-    List.filled_by((side + 1) * (side + 1), i => corner_at(field, i % (side + 1), i / (side + 1)))
+    List.filled_by((side + 1) * (side + 1), i => reading_at(field, i % (side + 1), i / (side + 1)))
   solids = grid.cells_where(cell => field.sheet.at(cell).is_solid())
   var lows = List.filled(cell_count, -F64.infinity()), highs = List.filled(cell_count, 0.0)
   for cell in solids {
@@ -51,31 +50,19 @@ pub fn paths(field: Field) -> List<Text> {
   })
 }
 
-// Where cells meet, each one pulls the temperature toward its own, as hard as it conducts.
-fn corner_at(field: Field, x: Int, y: Int) -> Corner {
-  var total = 0.0, weights = 0.0
-  for row in max(y - 1, 0)..=min(y, side - 1) {
-    for column in max(x - 1, 0)..=min(x, side - 1) {
-      cell = cell_at(column, row)
-      weight = 1.0 / resistance(field.sheet.at(cell))
-      total += weight * field.at(cell)
-      weights += weight
-    }
-  }
-
-  temperature = (total / weights).clamp(field.weather.coldest(), field.weather.warmest())
-  Corner { point: Point { x: F64(x), y: F64(y) }, temperature }
+fn reading_at(field: Field, x: Int, y: Int) -> Reading {
+  Reading { point: Point { x: F64(x), y: F64(y) }, temperature: field.at_corner(Corner { x, y }) }
 }
 
 // They're in clockwise order.
-fn corners_of(cell: Cell, lattice: [Corner]) -> List<Corner> {
+fn corners_of(cell: Cell, lattice: [Reading]) -> List<Reading> {
   top = row_of(cell) * (side + 1) + column_of(cell)
   bottom = top + side + 1
   [lattice[top], lattice[top + 1], lattice[bottom + 1], lattice[bottom]]
 }
 
 // Returns the outline of the part of a cell that's at least as warm as the level.
-fn warm_part(corners: [Corner], level: F64) -> List<Point> {
+fn warm_part(corners: [Reading], level: F64) -> List<Point> {
   var outline = List<Point>()
   for i, from in corners {
     to = corners[(i + 1) % corners.size]

@@ -12,3 +12,9 @@ test "a balcony's two rooms are side by side, and mirror each other" {
     expect profile.lowest < -point.y <= profile.highest
   }
 }
+
+test "the graph dips as low as the coldest surface" {
+  report = report_on(each(Junction.all).as_built(), winter)
+  temperatures = unroll(report, none).now.flat_map(line => line).map(point => -point.y)
+  expect temperatures.min() == report.coldest()?.temperature
+}

@@ -14,10 +14,10 @@ fn coldest_on_page(sheet: Sheet) -> F64 {
   report_on(sheet, cold_night).coldest()?.temperature else panic("there's no surface")
 }
 
-test "the Corner as built reads 8.0 °C, and its tip is really at 7.4 °C" {
+test "the Corner as built reads 7.1 °C, and its tip is really at 7.4 °C" {
   set_time_limit(120s)
   sheet = Junction.corner.as_built()
-  expect coldest_on_page(sheet).is_near(8.02, 0.005)
+  expect coldest_on_page(sheet).is_near(7.05, 0.005)
 
   // Halving the squares no longer changes the answer, so that's the true figure.
   for finer in [2, splits] {
@@ -27,10 +27,10 @@ test "the Corner as built reads 8.0 °C, and its tip is really at 7.4 °C" {
 
 // Each row has a version's position, and how much warmer its coldest spot reads than it really is.
 const examples: List<(Junction, Size, F64)> = [
-  (:corner, 0, 0.63), (:corner, 1, 0.36), (:corner, 2, 0.22),
-  (:window, 0, 0.79), (:window, 1, -0.06), (:window, 2, 3.32),
-  (:balcony, 0, 0.39), (:balcony, 1, 0.42), (:balcony, 2, 0.0),
-  (:frame, 0, 0.04), (:frame, 1, 0.14), (:frame, 2, -0.05),
+  (:corner, 0, -0.34), (:corner, 1, -0.5), (:corner, 2, -0.11),
+  (:window, 0, -0.7), (:window, 1, -0.31), (:window, 2, -0.89), (:window, 3, 0.06),
+  (:balcony, 0, -0.07), (:balcony, 1, -0.13), (:balcony, 2, 0.0),
+  (:frame, 0, 0.04), (:frame, 1, -0.42), (:frame, 2, -0.05),
 ]
 
 test "each example's coldest spot and heat are as near a second opinion as README.md says" {
@@ -42,17 +42,23 @@ test "each example's coldest spot and heat are as near a second opinion as READM
 
   // The cells understate the heat, and most of all around steel.
   share = report_on(sheet, cold_night).balance.entering / opinion.heat
-  expect (if junction == :frame { 0.94 } else { 0.99 }) <= share <= 1.0
+  least = match (junction, position) {
+    (:frame, _) => 0.94
+    (:window, 3) => 0.986
+    else => 0.99
+  }
+
+  expect least <= share <= 1.0
 }
 
-test "a corner of one material reads warmer the thinner it is, and the better it insulates" {
+test "a corner of one material reads colder the thinner it is, and the better it insulates" {
   set_time_limit(120s)
   (material, cells, too_warm_by) = each(
-    (Material.concrete, 5, 0.27),
-    (Material.brick, 5, 0.63),
-    (Material.timber, 5, 1.45),
-    (Material.timber, 1, 2.14),
-    (Material.glazing, 1, 3.04),
+    (Material.concrete, 5, -0.12),
+    (Material.brick, 5, -0.31),
+    (Material.timber, 5, -0.91),
+    (Material.timber, 1, -1.58),
+    (Material.glazing, 1, -2.55),
   )
   sheet = Sheet.filled(:outdoors)
     .plus(material, columns: (25 - cells, 59), rows: (25 - cells, 59))

@@ -1,5 +1,5 @@
 // Whether a change to a wall helps, or merely moves its cold spot.
-import ./grid { squared_distance }
+import ./grid { Cell, squared_distance }
 import ./report { Report, Surface, cold_spots_are_nearest_themselves }
 import ./sheet { keeps_out_the_cold }
 
@@ -34,12 +34,23 @@ spec fn is_whole_wall(report: Report) -> Bool {
   not report.surfaces.is_empty() and keeps_out_the_cold(report.field.sheet)
 }
 
+spec fn was_warmer(before: Report, cell: Cell, from: Surface) -> Bool {
+  not before.surfaces.is_empty() and before.surface_near(cell).temperature >= from.temperature + 0.2
+}
+
+spec fn is_on_bare_wall(before: Report, after: Report, from: Surface) -> Bool {
+  any cell in after.cold_spots() {
+    was_warmer(before, cell, from) and before.surface_near(cell).cell == cell
+  }
+}
+
 spec fn is_taken_over(before: Report, after: Report, from: Surface, to: Surface) -> Bool {
-  if before.surfaces.is_empty() or after.surfaces.is_empty() { return false }
-  (was, is_now) = (from.temperature, to.temperature)
-  (any cell in before.cold_spots() {
-    after.surface_near(cell).temperature >= max(was, is_now) + 0.2
-  }) and any cell in after.cold_spots() { before.surface_near(cell).temperature >= was + 0.2 }
+  if after.surfaces.is_empty() { return false }
+  (any cell in after.cold_spots() { was_warmer(before, cell, from) })
+    and any cell in before.cold_spots() {
+      after.surface_near(cell).temperature >= max(from.temperature, to.temperature) + 0.2
+        or (after.is_buried(cell) and is_on_bare_wall(before, after, from))
+    }
 }
 
 spec fn is_deserved(before: Report, after: Report, found: Comparison) -> Bool {
@@ -153,9 +164,9 @@ table weigh(cold_spot: Trend, damp: Trend) -> Verdict {
   _                 | _                 => :mixed
 }
 
-// Returns an old cold spot that has warmed up, and a place that used to be warmer and has taken
-// over. Going by temperatures, and not by distance, keeps a tie between two spots from counting as
-// a move.
+// Returns an old cold spot that has warmed up or been buried, and a place that used to be warmer
+// and has taken over. Going by temperatures, and not by distance, keeps a tie between two spots
+// from counting as a move.
 fn find_move(before: Report, after: Report, from: Surface, to: Surface) -> (Surface, Surface)? {
   require not before.surfaces.is_empty(), not after.surfaces.is_empty()
   claim (result is not none) == is_taken_over(before, after, from, to)
@@ -164,13 +175,21 @@ fn find_move(before: Report, after: Report, from: Surface, to: Surface) -> (Surf
       and identical(new_spot.temperature, to.temperature)
       and before.cold_spots().has(old_spot.cell)
       and after.cold_spots().has(new_spot.cell)
-      and before.surface_near(new_spot.cell).temperature >= from.temperature + 0.2
+      and was_warmer(before, new_spot.cell, from)
   }
 
-  new_spot = try after.cold_spots()
-    .first_where(cell => before.surface_near(cell).temperature >= from.temperature + noticeable)
+  new_spots = after.cold_spots()
+    .filter(cell => before.surface_near(cell).temperature >= from.temperature + noticeable)
+  new_spot = try new_spots.first()
+
+  // The surface that's nearest a buried spot can be the patch's foot, which is the new spot itself.
+  is_bare = new_spots.any(cell => before.surface_near(cell).cell == cell)
+  prove is_bare == is_on_bare_wall(before, after, from)
   warmed = max(from.temperature, to.temperature) + noticeable
-  old_spots = before.cold_spots().filter(cell => after.surface_near(cell).temperature >= warmed)
+  old_spots = before.cold_spots().filter(cell => {
+    after.surface_near(cell).temperature >= warmed or (is_bare and after.is_buried(cell))
+  })
+
   old_spot = try old_spots.min_by(cell => squared_distance(cell, new_spot))
   (Surface { ..from, cell: old_spot }, Surface { ..to, cell: new_spot })
 }

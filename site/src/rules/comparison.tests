@@ -140,3 +140,19 @@ test "a repair and its mirror image get the same verdict" (
   expect compared(mirrored(before, mirror), mirrored(after, mirror), humidity).verdict
     == compared(before, after, humidity).verdict
 }
+
+test "a block of insulation in a corner moves the cold spot to its foot" {
+  (corner, last) = (Junction.corner.as_built(), each(25, 26, 29, 34))
+  found = compared(corner, corner.plus(:insulation, columns: (25, last), rows: (25, last)), 55)
+  expect (found.verdict, found.to.cell) == (:moved, cell_at(last + 1, 24))
+}
+
+test "a corner that's lined all over, or cut into, keeps its cold spot" {
+  corner = Junction.corner.as_built()
+  lined = corner
+    .plus(:plaster, columns: (25, 59), rows: (25, 59))
+    .plus(:room, columns: (27, 59), rows: (27, 59))
+  expect compared(corner, lined, 55).verdict == :helps
+  expect compared(corner, corner.plus(:room, columns: (25, 25), rows: (24, 24)), 55).verdict
+    == :mixed
+}

@@ -1,6 +1,6 @@
 // A temperature for every cell of a sheet.
 import ./conduction { conductance, resistance }
-import ./grid { Cell, Direction, cell_count, neighbor }
+import ./grid { Cell, Corner, Direction, cell_at, cell_count, ends_of_edge, neighbor, side }
 import ./materials { Material }
 import ./sheet { Sheet }
 import ./weather { Weather }
@@ -59,14 +59,42 @@ pub fn Field.at(self, cell: Cell) -> F64 {
   @temperatures[cell]
 }
 
-// Returns the temperature on one edge of a cell. Where that meets air, it's what a thermometer on
-// the wall would read.
+// Returns the temperature halfway along one edge of a cell. Where that meets air, it's what a
+// thermometer on the wall would read.
 pub fn Field.on_edge(self, cell: Cell, direction: Direction) -> F64 {
   claim is_between_airs(result, @weather)
 
   next = neighbor(cell, direction) else return @at(cell)
   (near, far) = (resistance(@sheet.at(cell)), resistance(@sheet.at(next)))
   bounded(@at(cell) + (@at(next) - @at(cell)) * near / (near + far), @weather)
+}
+
+// Where cells meet, each one pulls the temperature toward its own, as hard as it conducts.
+pub fn Field.at_corner(self, corner: Corner) -> F64 {
+  claim is_between_airs(result, @weather)
+
+  var total = 0.0, weights = 0.0
+  for row in max(corner.y - 1, 0)..=min(corner.y, side - 1) {
+    for column in max(corner.x - 1, 0)..=min(corner.x, side - 1) {
+      cell = cell_at(column, row)
+      weight = 1.0 / resistance(@sheet.at(cell))
+      total += weight * @at(cell)
+      weights += weight
+    }
+  }
+
+  bounded(total / weights, @weather)
+}
+
+// Dew starts at the coldest point of an edge, and in a corner of the room that's one of its ends.
+pub fn Field.coldest_on_edge(self, cell: Cell, direction: Direction) -> F64 {
+  spec ends = ends_of_edge(cell, direction)
+  spec readings = [@on_edge(cell, direction), @at_corner(ends.0), @at_corner(ends.1)]
+  claim readings.has(result) and every reading in readings { result <= reading }
+  claim is_between_airs(result, @weather)
+
+  (start, end) = ends_of_edge(cell, direction)
+  min(@on_edge(cell, direction), min(@at_corner(start), @at_corner(end)))
 }
 
 // Returns the heat that leaves a cell by one edge, in W/m. It's negative if heat comes in there.

@@ -10,6 +10,9 @@ pub type Cell = Int where 0 <= it < cell_count
 // The number of a row or a column.
 pub type Line = Int where 0 <= it < side
 
+// Where cells meet. Both numbers count cells, from the top left of the grid.
+pub data Corner { x: Int, y: Int } where 0 <= x <= side and 0 <= y <= side
+
 // These are in clockwise order.
 pub table Direction | dx: Int | dy: Int {
   up                | 0       | -1
@@ -42,6 +45,29 @@ pub fn neighbor(cell: Cell, direction: Direction) -> Cell? {
     :right if column_of(cell) < side - 1 => cell + 1
     else => none
   }
+}
+
+// Returns the two corners that a cell shares with whatever is in that direction.
+pub fn ends_of_edge(cell: Cell, direction: Direction) -> (Corner, Corner) {
+  claim is_corner_of(result.0, cell) and is_corner_of(result.1, cell)
+  claim if neighbor(cell, direction) is some(next) {
+    every corner: Corner {
+      (is_corner_of(corner, cell) and is_corner_of(corner, next))
+        == (corner == result.0 or corner == result.1)
+    }
+  }
+
+  (x, y) = (column_of(cell), row_of(cell))
+  match direction {
+    :up => (Corner { x, y }, Corner { x: x + 1, y })
+    :right => (Corner { x: x + 1, y }, Corner { x: x + 1, y: y + 1 })
+    :down => (Corner { x, y: y + 1 }, Corner { x: x + 1, y: y + 1 })
+    :left => (Corner { x, y }, Corner { x, y: y + 1 })
+  }
+}
+
+pub spec fn is_corner_of(corner: Corner, cell: Cell) -> Bool {
+  0 <= corner.x - column_of(cell) <= 1 and 0 <= corner.y - row_of(cell) <= 1
 }
 
 pub fn cells_where(is_wanted: fn(Cell) -> Bool) -> List<Cell> {

@@ -71,9 +71,13 @@ fn window() -> Sheet {
 fn window_repairs() -> List<Version> {
   lined = window().plus(:insulation, columns: (0, 34), rows: (39, 41))
   returned = lined.plus(:insulation, columns: (35, 36), rows: (28, 41))
+  wrapped = window()
+    .plus(:insulation, columns: (0, 38), rows: (16, 19))
+    .plus(:insulation, columns: (34, 38), rows: (20, 23))
   [
     Version { name: "Wall lined inside", sheet: lined },
     Version { name: "Lined up to the frame", sheet: returned },
+    Version { name: "Insulated over the frame", sheet: wrapped },
   ]
 }
 

@@ -9,7 +9,7 @@ fn verdicts(junction: Junction) -> List<Verdict> {
 
 test "each example has a repair that fails, and then one that works" {
   expect verdicts(:corner) == [:moved, :cured]
-  expect verdicts(:window) == [:worse, :cured]
+  expect verdicts(:window) == [:worse, :mixed, :cured]
   expect verdicts(:balcony) == [:moved, :cured]
   expect verdicts(:frame) == [:moved, :cured]
 }

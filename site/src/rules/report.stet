@@ -5,7 +5,7 @@ import ./field { Field, is_between_airs }
 import ./grid { Cell, Direction, cell_count, neighbor, squared_distance }
 import ./sheet { keeps_out_the_cold }
 
-// A solid cell that shares an edge with the room's air, and the temperature on that edge.
+// A solid cell that shares an edge with the room's air, and the coldest point on such an edge.
 pub data Surface { cell: Cell, temperature: F64 }
 
 pub type Report {
@@ -51,7 +51,7 @@ spec fn is_indoor_surface(field: Field, cell: Int) -> Bool {
 // Whether the cell has an indoor edge that's at or below this temperature.
 spec fn is_as_cold_as(field: Field, cell: Int, limit: F64) -> Bool {
   any direction: Direction {
-    is_indoor_edge(field, cell, direction) and field.on_edge(cell, direction) <= limit
+    is_indoor_edge(field, cell, direction) and field.coldest_on_edge(cell, direction) <= limit
   }
 }
 
@@ -62,10 +62,12 @@ spec fn gathers_dew(field: Field, cell: Int) -> Bool {
 // Whether this is the temperature on the coldest of the cell's indoor edges.
 spec fn is_own_temperature(field: Field, cell: Cell, temperature: F64) -> Bool {
   (any direction: Direction {
-    is_indoor_edge(field, cell, direction) and temperature == field.on_edge(cell, direction)
+    is_indoor_edge(field, cell, direction) and temperature == field.coldest_on_edge(cell, direction)
   })
     and every direction: Direction {
-      if is_indoor_edge(field, cell, direction) { temperature <= field.on_edge(cell, direction) }
+      if is_indoor_edge(field, cell, direction) {
+        temperature <= field.coldest_on_edge(cell, direction)
+      }
     }
 }
 
@@ -90,7 +92,11 @@ pub fn assess(take field: Field) -> Outcome {
 
 // Returns none unless that edge of the cell is an indoor surface.
 fn face_temperature(field: Field, cell: Cell, direction: Direction) -> F64? {
-  if field.sheet.faces(cell, direction, :room) { field.on_edge(cell, direction) } else { none }
+  if field.sheet.faces(cell, direction, :room) {
+    field.coldest_on_edge(cell, direction)
+  } else {
+    none
+  }
 }
 
 fn surface_temperature(field: Field, cell: Cell) -> F64? {
@@ -169,7 +175,7 @@ pub fn Report.coldest(self) -> Surface? {
   claim every cell in 0..cell_count {
     every direction: Direction {
       if is_indoor_edge(@field, cell, direction) {
-        result is some(coldest) and coldest.temperature <= @field.on_edge(cell, direction)
+        result is some(coldest) and coldest.temperature <= @field.coldest_on_edge(cell, direction)
       }
     }
   }
@@ -210,6 +216,13 @@ pub fn Report.moldy(self) -> List<Cell> {
   @surfaces
     .filter(it => it.temperature <= mold_point and not (it.temperature <= dew_point))
     .map(it => it.cell)
+}
+
+// Whether the cell is solid, with none of the room's air against it.
+pub fn Report.is_buried(self, cell: Cell) -> Bool {
+  claim result == (@field.sheet.at(cell).is_solid() and not is_indoor_surface(@field, cell))
+
+  @field.sheet.at(cell).is_solid() and not @surfaces.any(surface => surface.cell == cell)
 }
 
 // A patch buries the surface that it's laid on, so this finds what has taken that surface's place.

@@ -45,7 +45,7 @@ test "the help states the tolerance, warns about corners and lists the keys" {
   tab = open_plain_wall()
   tab.click("How it works")
   expect tab.has_text(css("dialog"), "within 0.001 W/m") and tab.is_visible("Cancel a stroke")
-  expect tab.has_text(css("dialog"), "the very tip of a corner is colder than it's shown")
+  expect tab.has_text(css("dialog"), "which in a corner is the very tip")
   tab.click("Close")
   expect tab.count(css("dialog")) == 0
 }

@@ -52,9 +52,9 @@ view Method() {
   </p>
   <p>
     <strong>"Leave a margin. "</strong>
-    "A surface is read halfway along each cell, so the very tip of a corner is colder than it's shown. "
-    "When it's 25 °C colder outdoors, that's by about 0.6 °C in brick, and by over 3 °C where glass meets its frame. "
-    "So a thin line of dew can form there, even if no cell is marked."
+    "Each cell is judged by the coldest point on its surface, which in a corner is the very tip. "
+    "When it's 25 °C colder outdoors, a tip reads about 0.3 °C too cold in brick, and up to 3 °C in thin glass. "
+    "It can also read half a degree too warm, so don't rely on a close result."
   </p>
   <p>
     <strong>"What's left out. "</strong>

@@ -31,9 +31,9 @@ test "a patch in the corner moves the cold spot to the end of its shorter arm" {
   expect tab.count(css(".old-spot")) == 0
   tab.click(css(".verdict button", text: "Patch in the corner"))
   expect tab.texts(css(".verdict .badge")) == ["Moves the cold spot"]
-  expect tab.has_text(css(".verdict"), "is 24 cm from where it was")
+  expect tab.has_text(css(".verdict"), "is 22 cm from where it was")
   expect tab.count(css(`#built .old-spot[cx="24.5"][cy="25.5"]`)) == 1
-  expect tab.count(css(`#built .cold-spot circle[cx="24.5"][cy="37.5"]`)) == 1
+  expect tab.count(css(`#built .cold-spot circle[cx="25.5"][cy="36.5"]`)) == 1
 }
 
 test "a double click saves one version" {
