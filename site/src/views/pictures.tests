@@ -83,3 +83,12 @@ test "a drawing that isn't a whole wall is explained" {
   paint(tab, "Brick", (0, 0), (59, 59))
   expect tab.has_text(css(".alert"), "There's no indoor surface") and figures(tab).is_empty()
 }
+
+test "the coldest spot's tag doesn't cover the damp on a wall that's beside it" {
+  tab = open_plain_wall()
+  paint(tab, "Concrete", (20, 0), (59, 5))
+  paint(tab, "Brick", (20, 12), (59, 15))
+  tab.type("Humidity slider", "99")
+  tag = tab.bounding_box(css("#built .cold-spot rect"))
+  expect tab.bounding_boxes(css("#built .damp-cells rect")).count(mark => mark.overlaps(tag)) == 0
+}
