@@ -1,4 +1,4 @@
-import test_tabs { css }
+import test_tabs { css, open_tab }
 import ../steps { figures, hold, open_plain_wall, paint, point, shape_of }
 
 with test_tabs
@@ -91,4 +91,14 @@ test "the coldest spot's tag doesn't cover the damp on a wall that's beside it" 
   tab.type("Humidity slider", "99")
   tag = tab.bounding_box(css("#built .cold-spot rect"))
   expect tab.bounding_boxes(css("#built .damp-cells rect")).count(mark => mark.overlaps(tag)) == 0
+}
+
+// In SVG, whatever comes later is on top. The cursor is only an outline.
+test "nothing but the cursor is drawn over the marks of damp and mold, in any picture" {
+  tab = open_tab("/")
+  tab.click("Open Patch in the corner")
+  point(tab, 30, 30)
+  expect tab.count(css(".picture > .cursor, .picture > .old-spot, .picture > .cold-spot")) == 6
+  expect tab.count(css("svg > .moldy-cells + .damp-cells")) == 5
+  expect tab.count(css(".damp-cells ~ :not(.cursor)")) == 0
 }
