@@ -75,6 +75,34 @@ fn is_all(sheet: Sheet, block: Block, material: Material) -> Bool {
   true
 }
 
+pub const tag_width = 11.0
+pub const tag_height = 3.6
+
+// Returns the middle of a spot's tag, on the sheet and where it meets the fewest marked cells.
+pub fn tag_place(spot: Point, marked: [Cell]) -> Point {
+  places = [6.0, -6.0, 11.0, -11.0].flat_map(down => [9.0, -9.0].map(across => Point {
+    x: spot.x + across,
+    y: spot.y + down,
+  }))
+
+  places
+      .filter(place => 7.0 <= place.x <= F64(side) - 7.0 and 3.0 <= place.y <= F64(side) - 3.0)
+      .min_by(place => marked.count(cell => is_under_tag(middle_of(cell), place)))
+    else panic("the sheet has room on some side of any spot")
+}
+
+fn is_under_tag(middle: Point, tag: Point) -> Bool {
+  (middle.x - tag.x).abs() < tag_width / 2.0 + 1.0
+    and (middle.y - tag.y).abs() < tag_height / 2.0 + 1.0
+}
+
+test "every cell's tag is on the sheet" {
+  for cell in 0..grid.cell_count {
+    place = tag_place(middle_of(cell), [])
+    expect 5.5 <= place.x <= 54.5 and 1.8 <= place.y <= 58.2
+  }
+}
+
 expect area(cell => cell is 58..=61) == "M58 0H60v1H58zM0 1H2v1H0z"
 
 expect borders(Sheet.filled(:room).plus(:brick, columns: (0, 1), rows: (0, 0)))

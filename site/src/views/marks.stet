@@ -1,5 +1,5 @@
 // What's drawn over a picture of the wall.
-import ../drawing/shapes
+import ../drawing/shapes { tag_height, tag_width }
 import ../rules/grid { Block, Cell, column_of, row_of, side }
 import ../rules/report { Report, Surface }
 import ../state/climate
@@ -42,18 +42,21 @@ view Squares(cells: [Cell], inset: F64) {
   }
 }
 
-pub view ColdSpot(surface: Surface) {
+pub view ColdSpot(surface: Surface, report: Report) {
   live spot = shapes.middle_of(surface.cell)
-
-  // The tag goes below and to the right, unless that would be off the sheet.
-  live tag_x = @spot.x + if @spot.x < F64(side) - 16.0 { 9.0 } else { -9.0 }
-  live tag_y = @spot.y + if @spot.y < F64(side) - 12.0 { 6.0 } else { -6.0 }
+  live tag = shapes.tag_place(@spot, report.damp + report.moldy())
 
   <g class="cold-spot">
-    <line x1={@spot.x} y1={@spot.y} x2={@tag_x} y2={@tag_y}/>
+    <line x1={@spot.x} y1={@spot.y} x2={@tag.x} y2={@tag.y}/>
     <circle cx={@spot.x} cy={@spot.y} r="1.8"/>
-    <rect x={@tag_x - 5.5} y={@tag_y - 1.8} width="11" height="3.6" rx="1.8"/>
-    <text x={@tag_x} y={@tag_y}>{degrees(surface.temperature)}</text>
+    <rect
+      x={@tag.x - tag_width / 2.0}
+      y={@tag.y - tag_height / 2.0}
+      width={tag_width}
+      height={tag_height}
+      rx={tag_height / 2.0}
+    />
+    <text x={@tag.x} y={@tag.y}>{degrees(surface.temperature)}</text>
   </g>
 }
 

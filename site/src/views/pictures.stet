@@ -71,8 +71,8 @@ view Picture(id: HtmlName, label: Str, is_for_fingers: Bool = false, children: v
       <marks.OldSpot cell={found.from.cell}/>
     }
     if results.settled is some(report) {
+      if report.coldest() is some(surface) { <marks.ColdSpot surface={surface} report={report}/> }
       <marks.Moisture report={report}/>
-      if report.coldest() is some(surface) { <marks.ColdSpot surface={surface}/> }
     }
     if hand.cursor is some(cell) {
       <marks.Cursor block={wall.stroke?.box() else hand.pen.tip(cell)}/>
