@@ -102,3 +102,13 @@ test "nothing but the cursor is drawn over the marks of damp and mold, in any pi
   expect tab.count(css("svg > .moldy-cells + .damp-cells")) == 5
   expect tab.count(css(".damp-cells ~ :not(.cursor)")) == 0
 }
+
+test "Undo brings back a drawing after another tab has painted a different junction" {
+  first = open_plain_wall()
+  paint(first, "Steel", (3, 7), (8, 7))
+  first.click("Start over")
+  paint(open_tab("/"), "Timber", (3, 9), (8, 9))
+  expect first.is_enabled("Undo")
+  first.click("Undo")
+  expect shape_of(first, "steel") == "M3 7H9v1H3z"
+}
