@@ -1,0 +1,33 @@
+import test_tabs { BrowserTab, css, open_tab }
+import ../steps { shape_of }
+
+with test_tabs
+
+fn open_at(junction: Junction) -> BrowserTab {
+  tab = open_tab("/")
+  tab.click(junction.label)
+  tab
+}
+
+fn press_keys(tab: BrowserTab, keys: [Str]) {
+  tab.focus(css("#built"))
+  for key in keys { tab.press(key) }
+}
+
+// No example has an air gap, which is key 8. The other tab's steel is key 6.
+test "another tab ends this one's stroke and Undo on the junction that it paints, and on no other" {
+  set_time_limit(120s)
+  (mine, theirs) = (each(Junction.corner, Junction.own), each(Junction.all))
+  (tab, other) = (open_at(mine), open_at(theirs))
+  press_keys(tab, ["8", "space", "space", "down", "space"])
+  expect shape_of(tab, "gap") == "M30 30H31v1H30zM30 31H31v1H30z"
+  press_keys(other, ["6", "shift+left", "space", "space"])
+  if mine == theirs {
+    expect shape_of(tab, "gap") == "M30 30H31v1H30z" and tab.is_disabled("Undo")
+    expect shape_of(tab, "steel") == "M25 30H26v1H25z"
+  } else {
+    expect shape_of(tab, "gap") == "M30 30H31v1H30zM30 31H31v1H30z"
+    for key in ["space", "ctrl+z", "ctrl+z"] { tab.press(key) }
+    expect shape_of(tab, "gap") == ""
+  }
+}
