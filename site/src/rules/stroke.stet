@@ -15,7 +15,13 @@ pub type Width = Int where 1 <= it <= side
 pub data Pen { tool: Tool, material: Material, width: Width }
 
 // `sheet` is what `before` would become if the stroke ended now.
-pub type Stroke { pen: Pen, before: Sheet, pub readonly sheet: Sheet, start: Cell, end: Cell }
+pub type Stroke {
+  pen: Pen,
+  pub readonly before: Sheet,
+  pub readonly sheet: Sheet,
+  start: Cell,
+  end: Cell,
+}
 
 pub fn Stroke.new(pen: Pen, sheet: Sheet, start: Cell) -> Stroke {
   var stroke = Stroke { pen, before: sheet, sheet, start, end: start }

@@ -11,20 +11,27 @@ import ../rules/stroke { Pen, Stroke }
 data Drawings { sheets: Map<Junction, Sheet> = Map() }
 Drawings is Json
 
-live chosen = storage.slot("junction", Junction.corner, area: :session)
-live drawings = storage.slot("drawings", Drawings {}, on.outside_change: forget_history())
+// The steps that can be undone or redone, and the drawing that they lead to.
+type Trail { steps: History<Sheet>, sheet: Sheet }
 
-var histories = Map<Junction, History<Sheet>>()
+live chosen = storage.slot("junction", Junction.corner, area: :session)
+live drawings = storage.slot("drawings", Drawings {}, on.outside_change: forget_outdated())
+
+var trails = Map<Junction, Trail>()
 pub var stroke: Stroke? = none
 
 pub live junction = @chosen.value
-live drawn = @drawings.value.sheets.get(@junction) else @junction.as_built()
-live history = @histories.get(@junction) else History<Sheet>.new(max_steps: 100)
+live drawn = drawing_of(@junction)
+live history = @trails.get(@junction)?.steps else History<Sheet>.new(max_steps: 100)
 
 // This includes the stroke that's under way, so that the results follow the pointer.
 pub live sheet = @stroke?.sheet else @drawn
 pub live can_undo = @history.can_undo()
 pub live can_redo = @history.can_redo()
+
+fn drawing_of(wanted: Junction) -> Sheet {
+  @drawings.value.sheets.get(wanted) else wanted.as_built()
+}
 
 pub fn choose(next: Junction) {
   cancel_stroke()
@@ -67,12 +74,15 @@ pub fn step_forward() {
 
 fn keep(next: Sheet, take steps: History<Sheet>) {
   current = @junction
-  @histories[current] = steps
+  @trails[current] = Trail { steps, sheet: next }
   @drawings.change(it => it.sheets[current] = next)
 }
 
-// Another tab has painted, and Undo here would erase its work.
-fn forget_history() {
-  cancel_stroke()
-  @histories = Map()
+// Where another tab has painted, a stroke or an Undo here would erase its work. Elsewhere Undo has
+// to stay, since it may hold the only copy of a drawing.
+fn forget_outdated() {
+  if @stroke?.before != @drawn { cancel_stroke() }
+  for painted in Junction.all {
+    if @trails.get(painted)?.sheet != drawing_of(painted) { _ = @trails.swap_remove(painted) }
+  }
 }
