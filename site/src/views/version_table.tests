@@ -53,3 +53,13 @@ test "two tabs that save under one name keep both versions" {
   for tab in [first, second] { tab.click("Save version") }
   expect first.texts(css("tbody strong")) == ["Mine", "Mine (2)"]
 }
+
+test "a deletion that's confirmed late spares a new version that has taken the name" {
+  (first, second) = (open_plain_wall(), open_plain_wall())
+  for step in ["Save version", "Delete Version 1"] { first.click(step) }
+  for step in ["Delete Version 1", "Delete"] { second.click(step) }
+  paint(second, "Insulation", (15, 0), (19, 59))
+  second.click("Save version")
+  first.click("Delete")
+  expect listed(second) == ["Version 1 Showing 18.3 °C 0 0 8.3 W/m The one to beat Open"]
+}
