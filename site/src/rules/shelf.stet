@@ -38,11 +38,12 @@ pub fn Shelf.save(edit self, wanted: Str, sheet: Sheet) -> Text {
   name
 }
 
-pub fn Shelf.remove(edit self, name: Str) {
-  claim @versions == (old @versions).filter(version => version.name != name)
+pub fn Shelf.remove(edit self, unwanted: Version) {
+  // Only the version that the person chose goes, even if another has since taken its name.
+  claim @versions == (old @versions).filter(version => version != unwanted)
 
-  @versions.retain(version => version.name != name)
-  if @baseline_name == name { @baseline_name = none }
+  @versions.retain(version => version.name != unwanted.name)
+  if @baseline_name == unwanted.name { @baseline_name = none }
 }
 
 pub fn Shelf.choose_baseline(edit self, name: Str) { @baseline_name = name }

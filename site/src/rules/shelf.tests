@@ -9,9 +9,9 @@ test "a blank name, or one that's taken, gets a number" {
 test "the baseline stays with its version, and goes back to the first when that's removed" {
   var shelf = Shelf(["a", "b", "c"].map(name => Version { name, sheet: empty_room }))
   shelf.choose_baseline("c")
-  shelf.remove("a")
+  shelf.remove(Version { name: "a", sheet: empty_room })
   expect shelf.baseline() == 1
-  shelf.remove("c")
+  shelf.remove(Version { name: "c", sheet: empty_room })
   _ = shelf.save("c", empty_room)
   expect shelf.baseline() == 0
 }

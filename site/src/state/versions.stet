@@ -5,7 +5,7 @@ import ../rules/comparison { Comparison, compare }
 import ../rules/field { Field }
 import ../rules/junctions { Junction }
 import ../rules/report { Report, assess }
-import ../rules/shelf { Shelf }
+import ../rules/shelf { Shelf, Version }
 import ./climate
 import ./results
 import ./solving { Solver }
@@ -53,9 +53,9 @@ pub fn choose_baseline(name: Str) {
   @saved.change(it => it.shelf_for(junction).choose_baseline(name))
 }
 
-pub fn remove(name: Str) {
+pub fn remove(version: Version) {
   junction = wall.junction
-  @saved.change(it => it.shelf_for(junction).remove(name))
+  @saved.change(it => it.shelf_for(junction).remove(version))
 }
 
 fn Shelves.shelf_for(edit self, junction: Junction) -> edit Shelf {

@@ -116,11 +116,7 @@ view Thumbnail(version: Version, report: Report?) {
 view Buttons(version: Version) {
   <span class="buttons">
     <button class="small" aria-label="Open {version.name}" on.click={open(version)}>"Open"</button>
-    <button
-      class="small ghost icon"
-      aria-label="Delete {version.name}"
-      on.click={delete(version.name)}
-    >
+    <button class="small ghost icon" aria-label="Delete {version.name}" on.click={delete(version)}>
       <Icon name={icons.trash}/>
     </button>
   </span>
@@ -135,10 +131,10 @@ fn open(version: Version) {
   Window.scroll_into_view("built")
 }
 
-action delete(name: Text) {
+action delete(version: Version) {
   skip if running
 
-  if await dialog.confirm("Delete “{name}”?", accept: "Delete", is_destructive: true) {
-    versions.remove(name)
+  if await dialog.confirm("Delete “{version.name}”?", accept: "Delete", is_destructive: true) {
+    versions.remove(version)
   }
 }
