@@ -42,8 +42,8 @@ pub fn Shelf.remove(edit self, unwanted: Version) {
   // Only the version that the person chose goes, even if another has since taken its name.
   claim @versions == (old @versions).filter(version => version != unwanted)
 
-  @versions.retain(version => version.name != unwanted.name)
-  if @baseline_name == unwanted.name { @baseline_name = none }
+  if @versions.has(unwanted) and @baseline_name == unwanted.name { @baseline_name = none }
+  @versions.retain(version => version != unwanted)
 }
 
 pub fn Shelf.choose_baseline(edit self, name: Str) { @baseline_name = name }
