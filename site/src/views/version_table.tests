@@ -63,3 +63,23 @@ test "a deletion that's confirmed late spares a new version that has taken the n
   first.click("Delete")
   expect listed(second) == ["Version 1 Showing 18.3 °C 0 0 8.3 W/m The one to beat Open"]
 }
+
+test "a version that the browser couldn't keep is said to be at risk, and can be saved again" {
+  tab = open_plain_wall()
+  tab.set_storage_full(true)
+  enter(tab, "Name for this version", "Mine")
+  expect tab.has_text(css("main"), "will be lost when this page is closed")
+  tab.set_storage_full(false)
+  tab.click("Try again")
+  tab.reload()
+  expect tab.texts(css("tbody strong")) == ["Mine"]
+}
+
+test "versions that can't be read don't vanish without a word" {
+  tab = open_plain_wall()
+  tab.click("Save version")
+  tab.store(:local, "versions", tab.stored(:local, "versions")?.replace("bbb", "b?b"))
+  tab.reload()
+  expect tab.texts(css("tbody strong")) == []
+  expect tab.has_text(css("main"), "can't be read")
+}
