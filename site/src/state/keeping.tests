@@ -1,0 +1,54 @@
+// What the page does when the browser won't keep something, or gives it back damaged.
+import test_tabs { BrowserTab, css }
+import ../steps { enter, open_plain_wall }
+
+with test_tabs
+
+type Change = painting | weather | saving | choosing | deleting
+
+fn make(tab: BrowserTab, change: Change) {
+  match change {
+    :painting => for _ in 0..2 { tab.press_in(css("#built"), "space") }
+    :weather => tab.type("Humidity slider", "70")
+    :saving => enter(tab, "Name for this version", "New")
+    :choosing => tab.type("Version to compare with", "Second")
+    :deleting => for step in ["Delete First", "Delete"] { tab.click(step) }
+  }
+}
+
+fn open_with_versions() -> BrowserTab {
+  tab = open_plain_wall()
+  for name in ["First", "Second"] { enter(tab, "Name for this version", name) }
+  tab
+}
+
+fn showing(tab: BrowserTab) -> List<Text> { tab.texts(css(".findings dd, tbody tr")) }
+
+test "any change that isn't kept is warned of, until trying again has kept it" {
+  tab = open_with_versions()
+  before = showing(tab)
+  tab.set_storage_full(true)
+  make(tab, each(Change.all))
+  after = showing(tab)
+  expect after != before and tab.count(css(".keeping.danger")) == 1
+  tab.click("Try again")
+  expect tab.count(css(".keeping.danger")) == 1
+  tab.set_storage_full(false)
+  tab.click("Try again")
+  expect tab.count(css(".keeping")) == 0
+  tab.reload()
+  expect showing(tab) == after
+}
+
+test "damage to anything that the page stores is warned of" {
+  tab = open_with_versions()
+  for change in Change.all { make(tab, change) }
+  expect tab.stored_keys(:local).size == 3 and tab.count(css(".keeping")) == 0
+  for key in tab.stored_keys(:local) {
+    sound = tab.stored(:local, key)
+    tab.store(:local, key, "[")
+    tab.reload()
+    expect tab.count(css(".keeping.warning")) == 1
+    tab.store(:local, key, sound)
+  }
+}
