@@ -13,6 +13,7 @@ import ./views/findings { Findings }
 import ./views/graph { Graph }
 import ./views/help { Help }
 import ./views/pictures { Pictures }
+import ./views/storage_alerts { StorageAlerts }
 import ./views/textures
 import ./views/toolbox
 import ./views/trial { Trial }
@@ -42,6 +43,7 @@ view Page() {
       </tabs.Tabs>
       <Help/>
     </header>
+    <StorageAlerts/>
     <tabs.Panel id="junction" class="workspace">
       <section class="bench" aria-label="The wall">
         <toolbox.Palette/>

@@ -19,6 +19,7 @@ live saved = storage.slot("versions", Shelves {})
 live shelf = @saved.value.by_junction.get(wall.junction) else wall.junction.first_shelf()
 
 pub live has_save_failed = @saved.has_failed
+pub live is_unreadable = @saved.is_unreadable
 pub live all = @shelf.versions
 pub live has_drawing = @all.any(version => version.sheet == wall.sheet)
 live chills = @all.map(version => Solver.solve(version.sheet))
@@ -56,6 +57,10 @@ pub fn choose_baseline(name: Str) {
 pub fn remove(version: Version) {
   junction = wall.junction
   @saved.change(it => it.shelf_for(junction).remove(version))
+}
+
+pub fn save_again() {
+  @saved.change(_ => {})
 }
 
 fn Shelves.shelf_for(edit self, junction: Junction) -> edit Shelf {

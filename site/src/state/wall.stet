@@ -28,6 +28,8 @@ live history = @trails.get(@junction)?.steps else History<Sheet>.new(max_steps: 
 pub live sheet = @stroke?.sheet else @drawn
 pub live can_undo = @history.can_undo()
 pub live can_redo = @history.can_redo()
+pub live has_save_failed = @drawings.has_failed
+pub live is_unreadable = @drawings.is_unreadable
 
 fn drawing_of(wanted: Junction) -> Sheet {
   @drawings.value.sheets.get(wanted) else wanted.as_built()
@@ -70,6 +72,10 @@ pub fn step_forward() {
   cancel_stroke()
   var steps = copy @history, later = copy @drawn
   if steps.redo(edit later) { keep(later, steps) }
+}
+
+pub fn save_again() {
+  @drawings.change(_ => {})
 }
 
 fn keep(next: Sheet, take steps: History<Sheet>) {

@@ -1,0 +1,1 @@
+.keeping { margin-top: 1rem }
