@@ -1,5 +1,5 @@
 import test_tabs { css, open_tab }
-import ../steps { figures, hold, open_plain_wall, paint, point, shape_of }
+import ../steps { enter, figures, hold, open_plain_wall, paint, point, shape_of }
 
 with test_tabs
 
@@ -111,4 +111,11 @@ test "Undo brings back a drawing after another tab has painted a different junct
   expect first.is_enabled("Undo")
   first.click("Undo")
   expect shape_of(first, "steel") == "M3 7H9v1H3z"
+}
+
+test "on a hot day, the thermal picture has the room dark and the outdoors light" {
+  tab = open_plain_wall()
+  enter(tab, "Outdoors, °C", "35")
+  expect tab.attribute(css("#thermal .cold-air"), "d")?.starts_with("M38 0H60") == true
+  expect tab.attribute(css("#thermal .warm-air"), "d")?.starts_with("M0 0H20") == true
 }
