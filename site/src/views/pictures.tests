@@ -119,3 +119,17 @@ test "on a hot day, the thermal picture has the room dark and the outdoors light
   expect tab.attribute(css("#thermal .cold-air"), "d")?.starts_with("M38 0H60") == true
   expect tab.attribute(css("#thermal .warm-air"), "d")?.starts_with("M0 0H20") == true
 }
+
+test "whichever air is colder is the dark one, and has its name written to show on that" {
+  set_time_limit(120s)
+  tab = open_plain_wall()
+  for indoor in [-50, 20, 50] {
+    enter(tab, "Indoors, °C", "{indoor}")
+    for outdoor in [-50, 19, 21, 50] {
+      enter(tab, "Outdoors, °C", "{outdoor}")
+      (start, name) = if indoor < outdoor { ("M38 ", "Room") } else { ("M0 ", "Outdoors") }
+      expect tab.attribute(css("#thermal .cold-air"), "d")?.starts_with(start) == true
+      expect tab.has_text(css("#thermal .air-name.on-cold"), name)
+    }
+  }
+}
