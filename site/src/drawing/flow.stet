@@ -44,7 +44,7 @@ fn along(face: Face, share: F64) -> Point {
 
 // A line is always traced from the room, which is upstream if it's warmer outdoors.
 fn line_from(field: Field, start: Point) -> List<Point> {
-  is_upstream = field.weather.outdoor > field.weather.indoor
+  is_upstream = field.weather.is_warmer_outdoors()
   var line: List<Point> = [start], point = start
   for _ in 0..most_steps {
     (dx, dy) = heading(field, point) else break

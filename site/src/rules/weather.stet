@@ -20,6 +20,8 @@ pub fn Weather.coldest(self) -> F64 { min(@indoor, @outdoor) }
 
 pub fn Weather.warmest(self) -> F64 { max(@indoor, @outdoor) }
 
+pub fn Weather.is_warmer_outdoors(self) -> Bool { @outdoor > @indoor }
+
 pub fn Weather.dew_point(self) -> F64 {
   claim if @humidity == 100 { result == @indoor }
   tested claim result <= @indoor

@@ -9,16 +9,17 @@ import ./units { degrees }
 live borders = shapes.borders(wall.sheet)
 live room_label = shapes.label_place(wall.sheet, :room)
 live outdoor_label = shapes.label_place(wall.sheet, :outdoors)
+live is_room_colder = climate.current.is_warmer_outdoors()
 
 pub view Outlines() {
   <path class="borders" d={@borders}/>
   if @room_label is some(place) {
-    <text class="air-name indoors" x={place.x} y={place.y}>
+    <text class="air-name" class.on-cold={@is_room_colder} x={place.x} y={place.y}>
       "Room {degrees(climate.current.indoor)}"
     </text>
   }
   if @outdoor_label is some(place) {
-    <text class="air-name outdoors" x={place.x} y={place.y}>
+    <text class="air-name" class.on-cold={not @is_room_colder} x={place.x} y={place.y}>
       "Outdoors {degrees(climate.current.outdoor)}"
     </text>
   }

@@ -6,8 +6,8 @@ figcaption { margin-top: 0.5rem; font-size: 0.8125rem; color: var(--muted-foregr
 .picture { cursor: crosshair; user-select: none }
 /* The shapes come and go during a stroke, so the picture itself has to be what's touched. */
 .picture :global(*) { pointer-events: none }
-#built { scroll-margin-top: 13rem; touch-action: none; --outline: #2b2233; --on-room: #8a5a1c; --on-outdoors: #36587f }
-#thermal { --outline: #ffffff70; --on-room: #8a5a1c; --on-outdoors: #b4bdf0 }
+#built { scroll-margin-top: 13rem; touch-action: none; --outline: #2b2233; --on-warm: #8a5a1c; --on-cold: #36587f }
+#thermal { --outline: #ffffff70; --on-warm: #8a5a1c; --on-cold: #b4bdf0 }
 
 .nearby { display: none }
 

@@ -3,12 +3,19 @@ import ../drawing/bands { band_count }
 import ../drawing/flow { Flow }
 import ../drawing/shapes
 import ../rules/field { Field }
+import ../rules/materials { Material }
 import ../rules/weather { Weather }
 import ./units { degrees }
 
 pub view Temperatures(field: Field) {
-  <path class="room-air" d={shapes.area(cell => field.sheet.at(cell) == :room)}/>
-  <path class="outdoor-air" d={shapes.area(cell => field.sheet.at(cell) == :outdoors)}/>
+  (warm, cold) = if field.weather.is_warmer_outdoors() {
+    (Material.outdoors, Material.room)
+  } else {
+    (Material.room, Material.outdoors)
+  }
+
+  <path class="warm-air" d={shapes.area(cell => field.sheet.at(cell) == warm)}/>
+  <path class="cold-air" d={shapes.area(cell => field.sheet.at(cell) == cold)}/>
   <g class="bands">
     for band, path in bands.paths(field) key band {
       (red, green, blue) = bands.color(band)
