@@ -31,3 +31,22 @@ test "another tab ends this one's stroke and Undo on the junction that it paints
     expect shape_of(tab, "gap") == ""
   }
 }
+
+// This stands for another tab's painting, which a tab that's frozen doesn't hear of.
+fn turn_steel_to_timber_unheard(tab: BrowserTab) {
+  tab.store(
+    :local,
+    "drawings",
+    tab.stored(:local, "drawings")?.replace("bsb", "btb"),
+    is_heard: false,
+  )
+}
+
+test "a stroke in a tab that has missed another's painting doesn't erase it" {
+  tab = open_at(:own)
+  press_keys(tab, ["6", "space", "space"])
+  turn_steel_to_timber_unheard(tab)
+  press_keys(tab, ["8", "down", "space", "space"])
+  tab.reload()
+  expect shape_of(tab, "timber") == "M30 30H31v1H30z"
+}
