@@ -50,3 +50,18 @@ test "a stroke in a tab that has missed another's painting doesn't erase it" {
   tab.reload()
   expect shape_of(tab, "timber") == "M30 30H31v1H30z"
 }
+
+test "no way of changing a drawing replaces one that this tab hasn't shown" {
+  set_time_limit(120s)
+  tab = open_at(:own)
+  tab.click("Save version")
+  press_keys(tab, ["6", "space", "space", "8", "shift+down", "space", "space", "ctrl+z"])
+  turn_steel_to_timber_unheard(tab)
+  match each("stroke", "Undo", "Redo", "Start over", "Open Version 1") {
+    "stroke" => press_keys(tab, ["space", "space"])
+    button => tab.click(button)
+  }
+
+  expect shape_of(tab, "timber") == "M30 30H31v1H30z"
+  expect tab.is_disabled("Undo") and tab.is_disabled("Redo")
+}
