@@ -11,6 +11,8 @@ import ../rules/stroke { Pen, Stroke }
 data Drawings { sheets: Map<Junction, Sheet> = Map() }
 Drawings is Json
 
+fn Drawings.of(self, wanted: Junction) -> Sheet { @sheets.get(wanted) else wanted.as_built() }
+
 // The steps that can be undone or redone, and the drawing that they lead to.
 type Trail { steps: History<Sheet>, sheet: Sheet }
 
@@ -21,7 +23,7 @@ var trails = Map<Junction, Trail>()
 pub var stroke: Stroke? = none
 
 pub live junction = @chosen.value
-live drawn = drawing_of(@junction)
+live drawn = @drawings.value.of(@junction)
 live history = @trails.get(@junction)?.steps else History<Sheet>.new(max_steps: 100)
 
 // This includes the stroke that's under way, so that the results follow the pointer.
@@ -30,10 +32,6 @@ pub live can_undo = @history.can_undo()
 pub live can_redo = @history.can_redo()
 pub live has_save_failed = @drawings.has_failed
 pub live is_unreadable = @drawings.is_unreadable
-
-fn drawing_of(wanted: Junction) -> Sheet {
-  @drawings.value.sheets.get(wanted) else wanted.as_built()
-}
 
 pub fn choose(next: Junction) {
   cancel_stroke()
@@ -78,10 +76,12 @@ pub fn save_again() {
   @drawings.change(_ => {})
 }
 
+// A tab that has missed another's painting catches up with that, and its own change is dropped.
 fn keep(next: Sheet, take steps: History<Sheet>) {
-  current = @junction
+  (current, shown) = (@junction, @drawn)
   @trails[current] = Trail { steps, sheet: next }
-  @drawings.change(it => it.sheets[current] = next)
+  @drawings.change(it => if it.of(current) == shown { it.sheets[current] = next })
+  forget_outdated()
 }
 
 // Where another tab has painted, a stroke or an Undo here would erase its work. Elsewhere Undo has
@@ -89,6 +89,8 @@ fn keep(next: Sheet, take steps: History<Sheet>) {
 fn forget_outdated() {
   if @stroke?.before != @drawn { cancel_stroke() }
   for painted in Junction.all {
-    if @trails.get(painted)?.sheet != drawing_of(painted) { _ = @trails.swap_remove(painted) }
+    if @trails.get(painted)?.sheet != @drawings.value.of(painted) {
+      _ = @trails.swap_remove(painted)
+    }
   }
 }

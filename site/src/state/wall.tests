@@ -65,3 +65,11 @@ test "no way of changing a drawing replaces one that this tab hasn't shown" {
   expect shape_of(tab, "timber") == "M30 30H31v1H30z"
   expect tab.is_disabled("Undo") and tab.is_disabled("Redo")
 }
+
+test "painting and Undo go on working while the browser can't keep them" {
+  tab = open_at(:own)
+  press_keys(tab, ["8", "space", "space"])
+  tab.set_storage_full(true)
+  press_keys(tab, ["down", "space", "space", "down", "space", "space", "ctrl+z"])
+  expect shape_of(tab, "gap") == "M30 30H31v1H30zM30 31H31v1H30z" and tab.is_enabled("Undo")
+}
