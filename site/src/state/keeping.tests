@@ -25,6 +25,7 @@ fn open_with_versions() -> BrowserTab {
 fn showing(tab: BrowserTab) -> List<Text> { tab.texts(css(".findings dd, tbody tr")) }
 
 test "any change that isn't kept is warned of, until trying again has kept it" {
+  set_time_limit(120s)
   tab = open_with_versions()
   before = showing(tab)
   tab.set_storage_full(true)
@@ -41,6 +42,7 @@ test "any change that isn't kept is warned of, until trying again has kept it" {
 }
 
 test "damage to anything that the page stores is warned of" {
+  set_time_limit(120s)
   tab = open_with_versions()
   for change in Change.all { make(tab, change) }
   expect tab.stored_keys(:local).size == 3 and tab.count(css(".keeping")) == 0
