@@ -2,11 +2,14 @@
 import ./conduction { conductance, resistance }
 import ./grid { Cell, Corner, Direction, cell_at, cell_count, ends_of_edge, neighbor, side }
 import ./materials { Material }
+import ./pockets { counts_as, is_sealed }
 import ./sheet { Sheet }
 import ./weather { Weather }
 
 pub type Field { pub readonly sheet: Sheet, pub readonly weather: Weather, temperatures: List<F64> }
   claim @temperatures.size == cell_count
+  // Air that's sealed into the wall is never taken for the room.
+  claim every cell in 0..cell_count { not is_sealed(@sheet, cell) }
   // No cell is warmer than the warmest air, or colder than the coldest.
   claim every temperature in @temperatures { is_between_airs(temperature, @weather) }
   // Each air is at the temperature that was entered for it, whatever the solver proposed.
@@ -25,7 +28,8 @@ pub spec fn is_between_airs(temperature: F64, weather: Weather) -> Bool {
 // that are kept here, so holding those within bounds can't hide a bad answer.
 pub fn Field.new(take sheet: Sheet, weather: Weather, chills: [F64]) -> Field {
   require chills.size == cell_count
-  claim result.sheet == old sheet and result.weather == weather
+  claim every cell in 0..cell_count { result.sheet.at(cell) == counts_as(old sheet, cell) }
+  claim result.weather == weather
 
   temperatures = List.filled_by(cell_count, cell => chilled(sheet.at(cell), chills[cell], weather))
   Field { sheet, weather, temperatures }

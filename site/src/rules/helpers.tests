@@ -1,5 +1,7 @@
 // What the tests of several files share.
+import random
 import ./field { Field }
+import ./grid { Block, cell_at, cells_where }
 import ./materials { Material }
 import ./report { Report, assess }
 import ./sheet { Sheet }
@@ -16,6 +18,38 @@ pub fn brick_wall() -> Sheet {
 
 pub fn report_on(sheet: Sheet, weather: Weather) -> Report {
   assess(Field(sheet, weather, solve(sheet))).report() else panic("it didn't settle")
+}
+
+// Paints about half of a block's cells, which makes specks and pieces of every shape.
+pub fn speckled(take sheet: Sheet, block: Block, material: Material, seed: u16) -> Sheet {
+  var rng = random.new(Int(seed))
+  for cell in cells_where(it => block.has(it)) {
+    if rng.below(2) == 0 { sheet.paint(Block.between(cell, cell), material) }
+  }
+
+  sheet
+}
+
+// Gathers each piece of room air in turn, and paints Air gap over it if it's sealed.
+pub fn sealed_by_hand(drawing: Sheet) -> Sheet {
+  var sheet = drawing, seen = Set<(Int, Int)>()
+  for start in cells_where(it => drawing.at(it) == :room) {
+    var piece = List<Int>(), waiting: List<(Int, Int)> = [(start % 60, start / 60)], is_open = false
+    while waiting.pop() is some((x, y)) {
+      if not (0 <= x < 60 and 0 <= y < 60) or drawing.at(cell_at(x, y)) == :outdoors {
+        is_open = true
+      } else if drawing.at(cell_at(x, y)) == :room and not seen.has((x, y)) {
+        seen.add((x, y))
+        piece.push(cell_at(x, y))
+        waiting.extend([(x - 1, y), (x + 1, y), (x, y - 1), (x, y + 1)])
+      }
+    }
+
+    if is_open { continue }
+    for cell in piece { sheet.paint(Block.between(cell, cell), :gap) }
+  }
+
+  sheet
 }
 
 // The conductivities are written out again, so that a slip in materials.stet can't change both
