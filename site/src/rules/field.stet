@@ -2,10 +2,11 @@
 import ./conduction { conductance, resistance }
 import ./grid { Cell, Corner, Direction, cell_at, cell_count, ends_of_edge, neighbor, side }
 import ./materials { Material }
-import ./pockets { counts_as, is_sealed }
+import ./pockets { as_counted, counts_as, is_sealed }
 import ./sheet { Sheet }
 import ./weather { Weather }
 
+// `sheet` is the drawing, with Air gap in place of any room air that's sealed.
 pub type Field { pub readonly sheet: Sheet, pub readonly weather: Weather, temperatures: List<F64> }
   claim @temperatures.size == cell_count
   // Air that's sealed into the wall is never taken for the room.
@@ -26,13 +27,30 @@ pub spec fn is_between_airs(temperature: F64, weather: Weather) -> Bool {
 // A cell's chill is how far it is from the room's temperature, at 0, to the outdoor one, at 1.
 // The chills are only a proposal. Whether they're steady is judged afterward, on the temperatures
 // that are kept here, so holding those within bounds can't hide a bad answer.
-pub fn Field.new(take sheet: Sheet, weather: Weather, chills: [F64]) -> Field {
+pub fn Field.new(drawing: Sheet, weather: Weather, chills: [F64]) -> Field {
   require chills.size == cell_count
-  claim every cell in 0..cell_count { result.sheet.at(cell) == counts_as(old sheet, cell) }
+  claim every cell in 0..cell_count { result.sheet.at(cell) == counts_as(drawing, cell) }
   claim result.weather == weather
 
+  sheet = as_counted(drawing)
   temperatures = List.filled_by(cell_count, cell => chilled(sheet.at(cell), chills[cell], weather))
   Field { sheet, weather, temperatures }
+}
+
+// A drawing with sealed room air has the very field that it would have with Air gap painted there.
+// Every figure, mark and verdict comes from that.
+pub proof fn sealed_air_is_an_air_gap(
+  drawing: Sheet,
+  painted: Sheet,
+  weather: Weather,
+  chills: [F64],
+) {
+  require chills.size == cell_count
+  require every cell in 0..cell_count { painted.at(cell) == counts_as(drawing, cell) }
+  claim identical(Field(drawing, weather, chills), Field(painted, weather, chills))
+
+  prove identical(as_counted(drawing), painted)
+  prove identical(as_counted(painted), painted)
 }
 
 fn chilled(material: Material, chill: F64, weather: Weather) -> F64 {

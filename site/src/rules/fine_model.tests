@@ -2,7 +2,7 @@
 // a temperature in the middle of each 2 cm cell. This splits the cells into small squares and keeps
 // one at each of their corners, so it reads the very tip of a corner in the wall.
 import ./grid { cell_at }
-import ./helpers { brick_wall, conductivity_by_hand }
+import ./helpers { brick_wall, conductivity_by_hand, sealed_by_hand }
 import ./materials { Material }
 import ./sheet { Sheet }
 
@@ -15,7 +15,7 @@ type Network { links: List<Link>, to_room: List<F64>, to_outdoors: List<F64> }
 
 // Each cell is split into `splits` by `splits` squares.
 pub fn second_opinion(sheet: Sheet, splits: Int) -> Opinion {
-  network = network_of(sheet, splits)
+  network = network_of(sealed_by_hand(sheet), splits)
   var opinion = Opinion { coldest: 20.0, heat: 0.0 }
   for node, temperature in network.temperatures() {
     if network.to_room[node] == 0.0 { continue }

@@ -71,6 +71,9 @@ pub spec fn is_corner_of(corner: Corner, cell: Cell) -> Bool {
 }
 
 pub fn cells_where(is_wanted: fn(Cell) -> Bool) -> List<Cell> {
+  claim every cell in 0..cell_count { result.has(cell) == is_wanted(cell) }
+  claim result.size == range_list(0, cell_count).count(cell => is_wanted(cell))
+
   var cells = List<Cell>()
   for cell in 0..cell_count {
     if is_wanted(cell) { cells.push(cell) }

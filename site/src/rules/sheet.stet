@@ -67,6 +67,14 @@ pub fn Sheet.paint(edit self, block: Block, material: Material) {
   }
 }
 
+pub fn Sheet.paint_cells(edit self, chosen: [Cell], material: Material) {
+  claim every cell in 0..cell_count {
+    @at(cell) == if chosen.has(cell) { material } else { (old self).at(cell) }
+  }
+
+  for cell in chosen { @cells[cell] = material }
+}
+
 // Returns the sheet with a block painted on it. Each pair is a first and a last line.
 pub fn Sheet.plus(
   take self,

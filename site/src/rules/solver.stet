@@ -2,11 +2,13 @@
 import ./cholesky { Equations }
 import ./conduction { conductance }
 import ./grid { Direction, cell_count, neighbor }
+import ./pockets { as_counted }
 import ./sheet { Sheet }
 
 // Returns each cell's chill, from 0 for the room's temperature to 1 for the outdoor one. Chills
 // don't depend on the weather, so a sheet is solved once, however the temperatures are changed.
-pub fn solve(sheet: Sheet) -> List<F64> {
+pub fn solve(drawing: Sheet) -> List<F64> {
+  sheet = as_counted(drawing)
   solids = grid.cells_where(cell => sheet.at(cell).is_solid())
   var chills = List.filled(cell_count, 0.0)
 

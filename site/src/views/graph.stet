@@ -8,7 +8,7 @@ import ../state/versions
 import ./units { centimeters, degrees }
 
 pub view Graph(report: Report) {
-  live is_changed = versions.baseline?.sheet != report.field.sheet
+  live is_changed = versions.baseline_report?.field.sheet != report.field.sheet
   live profile = unroll(report, if @is_changed { versions.baseline_report } else { none })
 
   if @profile.cells.is_empty() { return }

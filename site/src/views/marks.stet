@@ -1,13 +1,14 @@
 // What's drawn over a picture of the wall.
 import ../drawing/shapes { tag_height, tag_width }
 import ../rules/grid { Block, Cell, column_of, row_of, side }
+import ../rules/pockets { as_counted }
 import ../rules/report { Report, Surface }
 import ../state/climate
 import ../state/wall
 import ./units { degrees }
 
 live borders = shapes.borders(wall.sheet)
-live room_label = shapes.label_place(wall.sheet, :room)
+live room_label = shapes.label_place(as_counted(wall.sheet), :room)
 live outdoor_label = shapes.label_place(wall.sheet, :outdoors)
 live is_room_colder = climate.current.is_warmer_outdoors()
 

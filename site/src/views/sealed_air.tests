@@ -1,5 +1,5 @@
 import test_tabs { BrowserTab, css, open_tab }
-import ../steps { figures, paint }
+import ../steps { enter, figures, paint }
 
 with test_tabs
 
@@ -25,4 +25,21 @@ test "room air inside the brick doesn't heat the wall" {
   tab = open_tab("/")
   paint(tab, "Room air", (21, 21), (22, 22))
   expect [0, 2, 4].map(i => figures(tab)[i]) == ["7.2 °C", "22 of 70", "52.1 W/m"]
+}
+
+test "a hollow that's sealed isn't named as the room" {
+  tab = open_tab("/")
+  paint(tab, "Brick", (59, 25), (59, 59))
+  paint(tab, "Brick", (25, 59), (59, 59))
+  expect tab.texts(css("#built .air-name")) == ["Outdoors −5.0 °C"]
+  expect tab.has_text(css(".findings .alert.warning"), "There's no indoor surface")
+}
+
+test "the graph doesn't set a drawing with sealed air beside itself" {
+  tab = open_tab("/")
+  paint(tab, "Room air", (21, 21), (22, 22))
+  expect tab.texts(css(".graph .legend")) == ["Now", "As built", "Mold", "Dew"]
+  enter(tab, "Name for this version", "Hollow")
+  tab.type("Version to compare with", "Hollow")
+  expect tab.texts(css(".graph .legend")) == ["Now", "Mold", "Dew"]
 }
