@@ -6,6 +6,7 @@
   --font-heading: "Iowan Old Style", "Palatino Linotype", Charter, Georgia, serif;
   --damp: #0a84ff;
   --mold: #5c9a1b;
+  --sealed: #19d3c5;
 }
 
 main { max-width: 92rem; margin-inline: auto; padding: 1rem clamp(1rem, 2vw, 2rem) 3rem }

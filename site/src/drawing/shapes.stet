@@ -34,14 +34,16 @@ pub fn area(is_inside: fn(Cell) -> Bool) -> Text {
 }
 
 // Draws each edge that's between two different materials.
-pub fn borders(sheet: Sheet) -> Text {
+pub fn borders(sheet: Sheet) -> Text { edges_where((a, b) => sheet.at(a) != sheet.at(b)) }
+
+pub fn edges_where(are_apart: fn(Cell, Cell) -> Bool) -> Text {
   var path = ""
   for cell in 0..grid.cell_count {
-    if neighbor(cell, :left) is some(left) and sheet.at(left) != sheet.at(cell) {
+    if neighbor(cell, :left) is some(left) and are_apart(left, cell) {
       path.add("M{column_of(cell)} {row_of(cell)}v1")
     }
 
-    if neighbor(cell, :up) is some(above) and sheet.at(above) != sheet.at(cell) {
+    if neighbor(cell, :up) is some(above) and are_apart(above, cell) {
       path.add("M{column_of(cell)} {row_of(cell)}h1")
     }
   }

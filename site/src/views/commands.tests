@@ -46,6 +46,10 @@ test "the help states the tolerance, warns about corners and lists the keys" {
   tab.click("How it works")
   expect tab.has_text(css("dialog"), "within 0.001 W/m") and tab.is_visible("Cancel a stroke")
   expect tab.has_text(css("dialog"), "which in a corner is the very tip")
+  expect tab.has_text(
+    css("dialog"),
+    "reach the picture's edge, and room air that does is always heated",
+  )
   tab.click("Close")
   expect tab.count(css("dialog")) == 0
 }

@@ -46,6 +46,12 @@ view Method() {
     "The room's air is taken to be still, as it is in a corner or behind a curtain."
   </p>
   <p>
+    <strong>"Air in the wall. "</strong>
+    "A room has to reach the picture's edge, and room air that does is always heated. "
+    "Room air that's shut in on all sides is sealed, even if it meets other air at a corner. "
+    "It's outlined in turquoise, and counts as Air gap until you open it up."
+  </p>
+  <p>
     <strong>"Settled. "</strong>
     "Results are shown only if the heat entering and leaving the wall agree within {tolerance} W/m, "
     "and the errors of all the cells add up to no more than that."

@@ -9,6 +9,7 @@ import ../state/wall
 import ./findings { Summary }
 import ./marks
 import ./probe { Probe }
+import ./sealed_air
 import ./textures
 import ./thermal
 
@@ -20,7 +21,7 @@ pub view Pictures() {
       <Picture id="built" label="Materials" is_for_fingers={true}>
         <textures.Materials sheet={wall.sheet}/>
       </Picture>
-      <figcaption><Probe/></figcaption>
+      <figcaption><Probe/><sealed_air.Note/></figcaption>
     </figure>
 
     // On a phone the findings are two screens down, so their headline is moved up to the painting.
@@ -70,10 +71,11 @@ view Picture(id: HtmlName, label: Str, is_for_fingers: Bool = false, children: v
     if versions.comparison is some(found) and found.verdict == :moved {
       <marks.OldSpot cell={found.from.cell}/>
     }
-    if results.settled is some(report) {
-      if report.coldest() is some(surface) { <marks.ColdSpot surface={surface} report={report}/> }
-      <marks.Moisture report={report}/>
+    if results.settled is some(report) and report.coldest() is some(surface) {
+      <marks.ColdSpot surface={surface} report={report}/>
     }
+    <sealed_air.Marks/>
+    if results.settled is some(report) { <marks.Moisture report={report}/> }
     if hand.cursor is some(cell) {
       <marks.Cursor block={wall.stroke?.box() else hand.pen.tip(cell)}/>
     }

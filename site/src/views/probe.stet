@@ -19,7 +19,8 @@ pub view Probe() {
 }
 
 fn reading(report: Report, cell: Cell) -> Text {
-  material = report.field.sheet.at(cell).label
+  (drawn, counted) = (wall.sheet.at(cell), report.field.sheet.at(cell))
+  material = if drawn == counted { counted.label } else { "Sealed air, counted as Air gap" }
   surface = report.surfaces.first_where(it => it.cell == cell)
     else return "{material}: {degrees(report.field.at(cell))}"
 
