@@ -80,17 +80,33 @@ test "glazing acts as a double pane, and an air gap as a closed cavity" {
   expect resistance_without_films(:gap, 2).is_near(0.18, 0.005)
 }
 
+// Layers of Air gap that touch are one cavity, and only its first 4 cm count.
+fn resistance_by_hand(layers: Layers) -> F64 {
+  var total = 0.0, cavity = 0
+  for (material, cells) in layers {
+    counted = if material == :gap { min(cavity + cells, 2) - min(cavity, 2) } else { cells }
+    cavity = if material == :gap { cavity + cells } else { 0 }
+    total += 0.02 * F64(counted) / (conductivity_by_hand(material) else panic("it's air"))
+  }
+
+  total
+}
+
+test "a flat cavity of any width from 4 cm resists as much as 4 cm" {
+  set_time_limit(120s)
+  for cells in 2..=58 {
+    sheet = Sheet.filled(:room).plus(:outdoors, rows: (0, 0)).plus(:gap, rows: (1, cells))
+    expect_resistance(sheet, winter, 0.29 + 0.04 / 0.22)
+  }
+}
+
 test "any layers match the sum of their resistances, in any weather" (
   layers: Layers,
   is_upright: Bool,
   weather: Weather,
 ) {
   set_time_limit(120s)
-  resistances = layers.map(
-    ((material, cells)) => 0.02 * F64(cells)
-      / (conductivity_by_hand(material) else panic("it's air"))
-  )
-  expect_resistance(layered(layers, is_upright), weather, 0.04 + resistances.sum() + 0.25)
+  expect_resistance(layered(layers, is_upright), weather, 0.04 + resistance_by_hand(layers) + 0.25)
 }
 
 // Beyond its two flat walls, a square corner passes 0.559 times the conductivity for each degree
