@@ -1,5 +1,5 @@
-import ./grid { Block, Cell, cell_at, cell_count, column_of, row_of, side }
-import ./helpers { brick_wall, report_on, winter }
+import ./grid { Block, Cell, cell_at, column_of, row_of }
+import ./helpers { Mirror, brick_wall, mirrored, report_on, winter }
 import ./junctions { Junction }
 import ./sheet { Sheet }
 import ./weather { Humidity, Weather }
@@ -93,21 +93,6 @@ test "a patch moves a balcony's cold spot, whether it's above the slab or below"
   patched = balcony.plus(:insulation, columns: (34, 36), rows: each((22, 24), (35, 37)))
   found = compared(balcony, patched, 55)
   expect found.verdict == :moved and grid.distance(found.from.cell, found.to.cell) < 5.0
-}
-
-type Mirror = left_to_right | top_to_bottom | diagonal
-
-fn mirrored(sheet: Sheet, mirror: Mirror) -> Sheet {
-  letters = List.filled_by(cell_count, cell => {
-    (column, row) = (column_of(cell), row_of(cell))
-    sheet.at(match mirror {
-      :left_to_right => cell_at(side - 1 - column, row)
-      :top_to_bottom => cell_at(column, side - 1 - row)
-      :diagonal => cell_at(row, column)
-    }).letter
-  })
-
-  Sheet.read(letters.utf8_lossy()) else panic("it isn't a sheet")
 }
 
 type Reach = Int where 1 <= it <= 6

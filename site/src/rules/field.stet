@@ -1,5 +1,5 @@
 // A temperature for every cell of a sheet.
-import ./conduction { conductance, resistance }
+import ./conduction { Medium, conductance, media_of, resistance }
 import ./grid { Cell, Corner, Direction, cell_at, cell_count, ends_of_edge, neighbor, side }
 import ./materials { Material }
 import ./pockets { as_counted, counts_as, is_sealed }
@@ -7,8 +7,13 @@ import ./sheet { Sheet }
 import ./weather { Weather }
 
 // `sheet` is the drawing, with Air gap in place of any room air that's sealed.
-pub type Field { pub readonly sheet: Sheet, pub readonly weather: Weather, temperatures: List<F64> }
-  claim @temperatures.size == cell_count
+pub type Field {
+  pub readonly sheet: Sheet,
+  pub readonly weather: Weather,
+  media: List<Medium>,
+  temperatures: List<F64>,
+}
+  claim @media.size == cell_count and @temperatures.size == cell_count
   // Air that's sealed into the wall is never taken for the room.
   claim every cell in 0..cell_count { not is_sealed(@sheet, cell) }
   // No cell is warmer than the warmest air, or colder than the coldest.
@@ -34,7 +39,7 @@ pub fn Field.new(drawing: Sheet, weather: Weather, chills: [F64]) -> Field {
 
   sheet = as_counted(drawing)
   temperatures = List.filled_by(cell_count, cell => chilled(sheet.at(cell), chills[cell], weather))
-  Field { sheet, weather, temperatures }
+  Field { media: media_of(sheet), sheet, weather, temperatures }
 }
 
 // A drawing with sealed room air has the very field that it would have with Air gap painted there.
@@ -47,10 +52,15 @@ pub proof fn sealed_air_is_an_air_gap(
 ) {
   require chills.size == cell_count
   require every cell in 0..cell_count { painted.at(cell) == counts_as(drawing, cell) }
-  claim identical(Field(drawing, weather, chills), Field(painted, weather, chills))
+  claim if Field(drawing, weather, chills) returns drawn
+      and Field(painted, weather, chills) returns filled {
+    identical(drawn, filled)
+  }
 
-  prove identical(as_counted(drawing), painted)
-  prove identical(as_counted(painted), painted)
+  prove if as_counted(drawing) returns sheet { identical(sheet, painted) }
+  prove if as_counted(drawing) returns _ and as_counted(painted) returns sheet {
+    identical(sheet, painted)
+  }
 }
 
 fn chilled(material: Material, chill: F64, weather: Weather) -> F64 {
@@ -87,7 +97,7 @@ pub fn Field.on_edge(self, cell: Cell, direction: Direction) -> F64 {
   claim is_between_airs(result, @weather)
 
   next = neighbor(cell, direction) else return @at(cell)
-  (near, far) = (resistance(@sheet.at(cell)), resistance(@sheet.at(next)))
+  (near, far) = (resistance(@media[cell]), resistance(@media[next]))
   bounded(@at(cell) + (@at(next) - @at(cell)) * near / (near + far), @weather)
 }
 
@@ -99,7 +109,7 @@ pub fn Field.at_corner(self, corner: Corner) -> F64 {
   for row in max(corner.y - 1, 0)..=min(corner.y, side - 1) {
     for column in max(corner.x - 1, 0)..=min(corner.x, side - 1) {
       cell = cell_at(column, row)
-      weight = 1.0 / resistance(@sheet.at(cell))
+      weight = 1.0 / resistance(@media[cell])
       total += weight * @at(cell)
       weights += weight
     }
@@ -128,7 +138,7 @@ pub fn Field.outflow(self, cell: Cell, direction: Direction) -> F64 {
   }
 
   next = neighbor(cell, direction) else return 0.0
-  conductance(@sheet.at(cell), @sheet.at(next)) * (@at(cell) - @at(next))
+  conductance(@media[cell], @media[next]) * (@at(cell) - @at(next))
 }
 
 // No heat is made or lost on its way from one cell to the next.
@@ -142,7 +152,7 @@ pub proof fn heat_is_passed_on(
   require neighbor(cell, forth) == next and neighbor(next, back) == cell
   claim (field.outflow(cell, forth) + field.outflow(next, back)).abs() <= 1e-9
 
-  (here, there) = (field.sheet.at(cell), field.sheet.at(next))
+  (here, there) = (field.media[cell], field.media[next])
   prove identical(conductance(here, there), conductance(there, here))
   flows_cancel(conductance(here, there), field.at(cell), field.at(next))
 }

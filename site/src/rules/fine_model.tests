@@ -2,7 +2,7 @@
 // a temperature in the middle of each 2 cm cell. This splits the cells into small squares and keeps
 // one at each of their corners, so it reads the very tip of a corner in the wall.
 import ./grid { cell_at }
-import ./helpers { brick_wall, conductivity_by_hand, sealed_by_hand }
+import ./helpers { brick_wall, conductivity_by_hand, sealed_by_hand, widths_by_hand }
 import ./materials { Material }
 import ./sheet { Sheet }
 
@@ -29,11 +29,14 @@ pub fn second_opinion(sheet: Sheet, splits: Int) -> Opinion {
 // Half of a square conducts along each of its sides, and each end of a side has half of its film.
 fn network_of(sheet: Sheet, splits: Int) -> Network {
   (squares, half_side) = (60 * splits, 0.01 / F64(splits))
+  widths = widths_by_hand(sheet)
   unlinked = List.filled((squares + 1) * (squares + 1), 0.0)
   var network = Network { links: [], to_room: unlinked, to_outdoors: unlinked }
   for y in 0..squares {
     for x in 0..squares {
-      conductivity = conductivity_by_hand(sheet.at(cell_at(x / splits, y / splits))) else continue
+      cell = cell_at(x / splits, y / splits)
+      listed = conductivity_by_hand(sheet.at(cell)) else continue
+      conductivity = listed * max(1.0, 0.02 * F64(widths[cell]) / 0.04)
       (top, bottom) = (y * (squares + 1) + x, (y + 1) * (squares + 1) + x)
       sides = [
         (top, top + 1, x, y - 1), (bottom, bottom + 1, x, y + 1),

@@ -1,7 +1,7 @@
 // What the tests of several files share.
 import random
 import ./field { Field }
-import ./grid { Block, cell_at, cells_where }
+import ./grid { Block, cell_at, cell_count, cells_where, column_of, row_of, side }
 import ./materials { Material }
 import ./report { Report, assess }
 import ./sheet { Sheet }
@@ -18,6 +18,21 @@ pub fn brick_wall() -> Sheet {
 
 pub fn report_on(sheet: Sheet, weather: Weather) -> Report {
   assess(Field(sheet, weather, solve(sheet))).report() else panic("it didn't settle")
+}
+
+pub type Mirror = left_to_right | top_to_bottom | diagonal
+
+pub fn mirrored(sheet: Sheet, mirror: Mirror) -> Sheet {
+  letters = List.filled_by(cell_count, cell => {
+    (column, row) = (column_of(cell), row_of(cell))
+    sheet.at(match mirror {
+      :left_to_right => cell_at(side - 1 - column, row)
+      :top_to_bottom => cell_at(column, side - 1 - row)
+      :diagonal => cell_at(row, column)
+    }).letter
+  })
+
+  Sheet.read(letters.utf8_lossy()) else panic("it isn't a sheet")
 }
 
 // Paints about half of a block's cells, which makes specks and pieces of every shape.
@@ -50,6 +65,23 @@ pub fn sealed_by_hand(drawing: Sheet) -> Sheet {
   }
 
   sheet
+}
+
+// Tries every square of Air gap, and returns the side of the largest that each cell is in.
+pub fn widths_by_hand(sheet: Sheet) -> List<Int> {
+  var widths = List.filled(3600, 0)
+  for start in cells_where(it => sheet.at(it) == :gap) {
+    var square = List<Int>()
+    for reach in 0..60 - max(start % 60, start / 60) {
+      rim = List.filled_by(reach + 1, i => start + reach + 60 * i)
+        + List.filled_by(reach, i => start + i + 60 * reach)
+      if rim.any(it => sheet.at(it) != :gap) { break }
+      square.extend(rim)
+      for cell in square { widths[cell] = max(widths[cell], reach + 1) }
+    }
+  }
+
+  widths
 }
 
 // The conductivities are written out again, so that a slip in materials.stet can't change both

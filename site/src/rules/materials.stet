@@ -3,7 +3,7 @@
 // A conductivity is in W/(m·K), and is a typical design value. The two kinds of open air have
 // none, since each is held at its own temperature. Glazing and an air gap aren't really solid, so
 // theirs make 2 cm of glazing act as a double pane with U = 1.4, and 4 cm of gap as a closed
-// cavity.
+// cavity. A wider cavity conducts better, as conduction.stet says.
 //
 // The letters are how drawings are saved, so they must never change.
 pub table Material | label: Str    | letter: u8 | conductivity: F64 {

@@ -1,6 +1,6 @@
 // Finds the steady state, in which each solid cell gives off just the heat that it takes in.
 import ./cholesky { Equations }
-import ./conduction { conductance }
+import ./conduction { conductance, media_of }
 import ./grid { Direction, cell_count, neighbor }
 import ./pockets { as_counted }
 import ./sheet { Sheet }
@@ -15,6 +15,7 @@ pub fn solve(drawing: Sheet) -> List<F64> {
   // With no air at all, any even temperature is steady, and the equations have no single answer.
   if solids.size == cell_count { return chills }
 
+  media = media_of(sheet)
   var unknown_of = List.filled(cell_count, Size(0))
   var equations = Equations(), to_outdoors = List.filled(solids.size, 0.0)
   for unknown, cell in solids {
@@ -22,7 +23,7 @@ pub fn solve(drawing: Sheet) -> List<F64> {
     var terms = List<(Size, F64)>(), to_all = 0.0
     for direction in Direction.all {
       next = neighbor(cell, direction) else continue
-      link = conductance(sheet.at(cell), sheet.at(next))
+      link = conductance(media[cell], media[next])
       to_all += link
       if sheet.at(next) == :outdoors { to_outdoors[unknown] += link }
       if sheet.at(next).is_solid() and next < cell { terms.push((unknown_of[next], -link)) }

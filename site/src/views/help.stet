@@ -49,7 +49,8 @@ view Method() {
     <strong>"Air in the wall. "</strong>
     "A room has to reach the picture's edge, and room air that does is always heated. "
     "Room air that's shut in on all sides is sealed, even if it meets other air at a corner. "
-    "It's outlined in turquoise, and counts as Air gap until you open it up."
+    "It's outlined in turquoise, and counts as Air gap until you open it up. "
+    "A cavity that's wider than {centimeters(2)} insulates no better for it."
   </p>
   <p>
     <strong>"Settled. "</strong>
