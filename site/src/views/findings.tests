@@ -108,3 +108,11 @@ test "a window that's lined up to the frame is still damp where the glass meets 
   expect tab.count(css(`#built .damp-cells rect[x="39"][y="25"]`)) == 1
   expect tab.texts(css(".verdict .badge")) != ["Stops the dew"]
 }
+
+test "a plain double pane stays dry" {
+  tab = open_plain_wall()
+  paint(tab, "Room air", (20, 0), (59, 59))
+  paint(tab, "Glazing", (20, 0), (20, 59))
+  expect figures(tab) == ["15.4 °C", "10.7 °C", "0 of 60", "0", "42.2 W/m"]
+  expect tab.is_visible("The wall stays dry")
+}

@@ -1,5 +1,5 @@
-import test_tabs { css }
-import ../steps { hold, open_plain_wall, point }
+import test_tabs { css, open_tab }
+import ../steps { enter, hold, open_plain_wall, point }
 
 with test_tabs
 
@@ -22,4 +22,14 @@ test "the probe calls a surface dry, at risk or damp, as the humidity rises" {
     point(tab, 37, 9)
     expect tab.texts(css(".probe")) == ["Brick: 11.7 °C on its surface, {state}"]
   }
+}
+
+test "the middle of the Window's pane has no dew on a colder night, in a more humid room" {
+  tab = open_tab("/")
+  tab.click("Window")
+  enter(tab, "Outdoors, °C", "-10")
+  tab.type("Humidity slider", "60")
+  point(tab, 55, 25)
+  expect tab.texts(css(".probe")) == ["Glazing: 14.5 °C on its surface, at risk of mold"]
+  expect tab.count(css(".damp-cells rect[x='55'][y='25']")) == 0
 }
