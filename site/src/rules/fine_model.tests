@@ -2,7 +2,7 @@
 // a temperature in the middle of each 2 cm cell. This splits the cells into small squares and keeps
 // one at each of their corners, so it reads the very tip of a corner in the wall.
 import ./grid { cell_at }
-import ./helpers { brick_wall, conductivity_by_hand, sealed_by_hand, widths_by_hand }
+import ./helpers { brick_wall, conductivity_by_hand, film_by_hand, sealed_by_hand, widths_by_hand }
 import ./materials { Material }
 import ./sheet { Sheet }
 
@@ -47,7 +47,7 @@ fn network_of(sheet: Sheet, splits: Int) -> Network {
         if not (0 <= beyond_x < squares and 0 <= beyond_y < squares) { continue }
         beyond: Material = sheet.at(cell_at(beyond_x / splits, beyond_y / splits))
         for node in [from, to] {
-          if beyond == :room { network.to_room[node] += half_side / 0.25 }
+          if beyond == :room { network.to_room[node] += half_side / film_by_hand(sheet.at(cell)) }
           if beyond == :outdoors { network.to_outdoors[node] += half_side / 0.04 }
         }
       }

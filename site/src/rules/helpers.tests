@@ -97,3 +97,6 @@ pub table conductivity_by_hand(material: Material) -> F64? {
   :gap               => 0.22
   :room or :outdoors => none
 }
+
+// This is the indoor surface resistance, in m²·K/W.
+pub fn film_by_hand(material: Material) -> F64 { if material == :glazing { 0.13 } else { 0.25 } }

@@ -2,7 +2,7 @@ import random
 import ./balance { Balance }
 import ./field { Field }
 import ./grid { Block, cell_at }
-import ./helpers { conductivity_by_hand, report_on }
+import ./helpers { conductivity_by_hand, film_by_hand, report_on }
 import ./materials { Material }
 import ./weather { Weather }
 
@@ -46,18 +46,18 @@ fn layered(layers: Layers, is_upright: Bool) -> Sheet {
 }
 
 // A flat wall's resistance, in m²·K/W, gives its heat and the temperature of all its surface.
-fn expect_resistance(sheet: Sheet, weather: Weather, resistance: F64) {
+fn expect_resistance(sheet: Sheet, weather: Weather, resistance: F64, film: F64 = 0.25) {
   report = report_on(sheet, weather)
   flux = (weather.indoor - weather.outdoor) / resistance
   expect report.balance.entering.is_near(flux.abs() * 1.2, 1e-6)
   expect report.surfaces.size == 60
-  expect report.surfaces.all(it => it.temperature.is_near(weather.indoor - flux * 0.25, 1e-6))
+  expect report.surfaces.all(it => it.temperature.is_near(weather.indoor - flux * film, 1e-6))
 }
 
 test "walls with timber, glazing and an air gap match their sums by hand" {
   is_upright = each(true, false)
   expect_resistance(layered([(:timber, 5)], is_upright), winter, 0.29 + 0.10 / 0.13)
-  expect_resistance(layered([(:glazing, 1)], is_upright), winter, 0.29 + 0.02 / 0.037)
+  expect_resistance(layered([(:glazing, 1)], is_upright), winter, 0.17 + 0.02 / 0.037, film: 0.13)
   expect_resistance(
     layered([(:brick, 5), (:gap, 2), (:brick, 5), (:plaster, 1)], is_upright),
     winter,
@@ -70,14 +70,14 @@ test "walls with timber, glazing and an air gap match their sums by hand" {
   )
 }
 
-fn resistance_without_films(material: Solid, cells: Thickness) -> F64 {
-  25.0 * 1.2 / Balance.measure(solved(layered([(material, cells)], true))).entering - 0.29
+fn resistance_with_films(material: Solid, cells: Thickness) -> F64 {
+  25.0 * 1.2 / Balance.measure(solved(layered([(material, cells)], true))).entering
 }
 
 // A window's U is quoted with films of 0.13 and 0.04, and a closed cavity resists 0.18 (ISO 6946).
 test "glazing acts as a double pane, and an air gap as a closed cavity" {
-  expect (1.0 / (0.13 + resistance_without_films(:glazing, 1) + 0.04)).is_near(1.4, 0.01)
-  expect resistance_without_films(:gap, 2).is_near(0.18, 0.005)
+  expect (1.0 / resistance_with_films(:glazing, 1)).is_near(1.4, 0.01)
+  expect (resistance_with_films(:gap, 2) - 0.29).is_near(0.18, 0.005)
 }
 
 // Layers of Air gap that touch are one cavity, and only its first 4 cm count.
@@ -106,7 +106,9 @@ test "any layers match the sum of their resistances, in any weather" (
   weather: Weather,
 ) {
   set_time_limit(120s)
-  expect_resistance(layered(layers, is_upright), weather, 0.04 + resistance_by_hand(layers) + 0.25)
+  film = film_by_hand(layers[layers.size - 1].0)
+  resistance = 0.04 + resistance_by_hand(layers) + film
+  expect_resistance(layered(layers, is_upright), weather, resistance, film: film)
 }
 
 // Beyond its two flat walls, a square corner passes 0.559 times the conductivity for each degree
