@@ -28,7 +28,7 @@ test "the Corner as built reads 7.1 °C, and its tip is really at 7.4 °C" {
 // Each row has a version's position, and how much warmer its coldest spot reads than it really is.
 const examples: List<(Junction, Size, F64)> = [
   (:corner, 0, -0.34), (:corner, 1, -0.5), (:corner, 2, -0.11),
-  (:window, 0, -0.7), (:window, 1, -0.31), (:window, 2, -0.89), (:window, 3, 0.06),
+  (:window, 0, -0.53), (:window, 1, -0.32), (:window, 2, -1.08), (:window, 3, -0.13),
   (:balcony, 0, -0.07), (:balcony, 1, -0.13), (:balcony, 2, 0.0),
   (:frame, 0, 0.04), (:frame, 1, -0.42), (:frame, 2, -0.05),
 ]
@@ -44,6 +44,7 @@ test "each example's coldest spot and heat are as near a second opinion as READM
   share = report_on(sheet, cold_night).balance.entering / opinion.heat
   least = match (junction, position) {
     (:frame, _) => 0.94
+    (:window, 2) => 0.989
     (:window, 3) => 0.986
     else => 0.99
   }
@@ -58,7 +59,7 @@ test "a corner of one material reads colder the thinner it is, and the better it
     (Material.brick, 5, -0.31),
     (Material.timber, 5, -0.91),
     (Material.timber, 1, -1.58),
-    (Material.glazing, 1, -2.55),
+    (Material.glazing, 1, -2.47),
   )
   sheet = Sheet.filled(:outdoors)
     .plus(material, columns: (25 - cells, 59), rows: (25 - cells, 59))

@@ -9,8 +9,10 @@ import ./sheet { Sheet }
 const cell_meters = F64(grid.cell_centimeters) / 100.0
 
 // A film of still air clings to each surface. These are its resistances, in m²·K/W. The indoor one
-// is the cautious value that ISO 13788 gives for corners and for walls behind furniture.
+// is the cautious value that ISO 13788 gives for corners and for walls behind furniture, but
+// glass has the usual one.
 const indoor_film = 0.25
+const indoor_film_on_glass = 0.13
 const outdoor_film = 0.04
 
 // Air circulates in a cavity, so one that's wider than this many cells resists no more.
@@ -31,12 +33,13 @@ fn Medium.conductivity(self) -> F64 {
   @material.conductivity * F64(@cavity) / F64(widest_still_cavity)
 }
 
-// Returns the resistance between the middle of a cell and one of its edges, in m²·K/W.
-pub fn resistance(medium: Medium) -> F64 {
+// Returns the resistance between the middle of a cell and one of its edges, in m²·K/W. `beyond` is
+// what's across that edge.
+pub fn resistance(medium: Medium, beyond: Material) -> F64 {
   claim result > 0.0
 
   match medium.material {
-    :room => indoor_film
+    :room => if beyond == :glazing { indoor_film_on_glass } else { indoor_film }
     :outdoors => outdoor_film
     else => cell_meters / 2.0 / medium.conductivity()
   }
@@ -48,5 +51,5 @@ pub fn conductance(a: Medium, b: Medium) -> F64 {
   claim 0.0 <= result <= 100.0
 
   if a.material.is_air() and b.material.is_air() { return 0.0 }
-  cell_meters / (resistance(a) + resistance(b))
+  cell_meters / (resistance(a, b.material) + resistance(b, a.material))
 }

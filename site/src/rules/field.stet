@@ -1,6 +1,8 @@
 // A temperature for every cell of a sheet.
 import ./conduction { Medium, conductance, media_of, resistance }
-import ./grid { Cell, Corner, Direction, cell_at, cell_count, ends_of_edge, neighbor, side }
+import ./grid {
+  Cell, Corner, Direction, cell_at, cell_count, column_of, ends_of_edge, neighbor, row_of, side,
+}
 import ./materials { Material }
 import ./pockets { as_counted, counts_as, is_sealed }
 import ./sheet { Sheet }
@@ -97,7 +99,8 @@ pub fn Field.on_edge(self, cell: Cell, direction: Direction) -> F64 {
   claim is_between_airs(result, @weather)
 
   next = neighbor(cell, direction) else return @at(cell)
-  (near, far) = (resistance(@media[cell]), resistance(@media[next]))
+  (here, there) = (@media[cell], @media[next])
+  (near, far) = (resistance(here, there.material), resistance(there, here.material))
   bounded(@at(cell) + (@at(next) - @at(cell)) * near / (near + far), @weather)
 }
 
@@ -109,13 +112,32 @@ pub fn Field.at_corner(self, corner: Corner) -> F64 {
   for row in max(corner.y - 1, 0)..=min(corner.y, side - 1) {
     for column in max(corner.x - 1, 0)..=min(corner.x, side - 1) {
       cell = cell_at(column, row)
-      weight = 1.0 / resistance(@media[cell])
+      weight = @pull(cell, corner)
       total += weight * @at(cell)
       weights += weight
     }
   }
 
   bounded(total / weights, @weather)
+}
+
+// The room's air pulls through the films on the faces that it touches at the corner. Where one is
+// glass and the other isn't, it's the mean of the two.
+fn Field.pull(self, cell: Cell, corner: Corner) -> F64 {
+  medium = @media[cell]
+  across: Direction = if corner.x > column_of(cell) { :right } else { :left }
+  along: Direction = if corner.y > row_of(cell) { :down } else { :up }
+  var total = 0.0, faces = 0.0
+  for direction in [across, along] {
+    if medium.material == :room
+        and neighbor(cell, direction) is some(next)
+        and @sheet.at(next).is_solid() {
+      total += 1.0 / resistance(medium, @sheet.at(next))
+      faces += 1.0
+    }
+  }
+
+  if faces > 0.0 { total / faces } else { 1.0 / resistance(medium, medium.material) }
 }
 
 // Dew starts at the coldest point of an edge, and in a corner of the room that's one of its ends.

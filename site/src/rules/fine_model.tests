@@ -47,7 +47,10 @@ fn network_of(sheet: Sheet, splits: Int) -> Network {
         if not (0 <= beyond_x < squares and 0 <= beyond_y < squares) { continue }
         beyond: Material = sheet.at(cell_at(beyond_x / splits, beyond_y / splits))
         for node in [from, to] {
-          if beyond == :room { network.to_room[node] += half_side / film_by_hand(sheet.at(cell)) }
+          if beyond == :room {
+            network.to_room[node] += half_side / film_by_hand(sheet.at(cell))
+          }
+
           if beyond == :outdoors { network.to_outdoors[node] += half_side / 0.04 }
         }
       }

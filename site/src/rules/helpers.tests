@@ -99,4 +99,6 @@ pub table conductivity_by_hand(material: Material) -> F64? {
 }
 
 // This is the indoor surface resistance, in m²·K/W.
-pub fn film_by_hand(material: Material) -> F64 { if material == :glazing { 0.13 } else { 0.25 } }
+pub fn film_by_hand(material: Material) -> F64 {
+  if material == :glazing { 0.13 } else { 0.25 }
+}

@@ -100,7 +100,7 @@ test "every cell is marked even when hundreds are damp" {
   expect tab.count(css("#thermal .damp-cells rect")) == 300
 }
 
-// The finer solver finds 8.2 °C there, and the dew point is 10.7 °C.
+// The finer solver finds 9.3 °C there, and the dew point is 10.7 °C.
 test "a window that's lined up to the frame is still damp where the glass meets it" {
   tab = open_tab("/")
   tab.click("Window")

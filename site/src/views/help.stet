@@ -43,7 +43,8 @@ view Method() {
     <strong>"Damp and mold. "</strong>
     "Water condenses on a surface that's at or below the dew point. "
     "Mold needs less: air at {mold_humidity}% humidity against the wall will do. "
-    "The room's air is taken to be still, as it is in a corner or behind a curtain."
+    "The room's air is taken to be still, as it is in a corner or behind a curtain. "
+    "Against glass it's taken to move freely, so a pane behind a curtain is colder than it reads."
   </p>
   <p>
     <strong>"Air in the wall. "</strong>
