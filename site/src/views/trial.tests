@@ -81,3 +81,13 @@ test "a drawing with a hole or with no outdoor air isn't called dry, or a cure" 
   // A phone has the warning beside the painting, where the headline would be.
   expect tab.count(css(".nearby .alert")) == 1
 }
+
+test "a block on the Balcony that spreads the damp and chills the wall makes it worse" {
+  tab = open_tab("/")
+  tab.click("Balcony")
+  paint(tab, "Insulation", (33, 14), (37, 37))
+  expect tab.texts(css(".verdict > *")) == [
+    "Makes it worse",
+    "The coldest spot goes from 10.1 °C to 7.2 °C. The count of damp cells goes from 18 to 38.",
+  ]
+}
