@@ -101,6 +101,16 @@ pub fn compare(before: Report, after: Report) -> Comparison? {
       and not (found.to.temperature - found.from.temperature <= -0.2)
   }
 
+  // A repair that leaves a whole wall both damper and colder is never given a milder name.
+  claim if is_whole_wall(before)
+      and is_whole_wall(after)
+      and before.coldest() is some(from)
+      and after.coldest() is some(to)
+      and to.temperature - from.temperature <= -0.2
+      and after.damp.size > before.damp.size {
+    result is some(found) and found.verdict == :worse
+  }
+
   if before.flaw() is not none or after.flaw() is not none { return none }
   coldest = (try before.coldest(), try after.coldest())
   proof cold_spots_are_nearest_themselves(before, coldest.0)
