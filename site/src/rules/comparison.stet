@@ -58,6 +58,7 @@ spec fn is_deserved(before: Report, after: Report, found: Comparison) -> Bool {
   is_moved = was_damp == is_damp
     and is_taken_over(before, after, found.from, found.to)
     and (is_damp or not is_warmer(found))
+    and not (is_colder(found) and after.damp.size > before.damp.size)
   is_weighed = was_damp == is_damp and not is_moved
   gains = is_warmer(found) or after.damp.size < before.damp.size
   loses = is_colder(found) or after.damp.size > before.damp.size
@@ -146,6 +147,7 @@ pub proof fn undoing_a_repair_never_helps(before: Report, after: Report) {
 fn judge(damp_before: Size, damp_after: Size, cold_spot: Trend, is_moved: Bool) -> Verdict {
   if damp_before > 0 and damp_after == 0 { return :cured }
   if damp_before == 0 and damp_after > 0 { return :worse }
+  if damp_after > damp_before and cold_spot == :worse { return :worse }
 
   // Somewhere is always coldest, so a move only matters if the new spot is damp, or no warmer.
   if is_moved and (damp_after > 0 or cold_spot != :better) { return :moved }

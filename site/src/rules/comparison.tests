@@ -88,11 +88,19 @@ test "a cold spot that moves and brings the first damp is worse" {
   expect compared(two_walls(12, 20), two_walls(20, 6), each(20, 55)).verdict == :moved
 }
 
+// At 79%, a wall of 16 cells or fewer is damp, and one of 22 is dry.
+test "a cold spot that moves and spreads the damp is worse once it's 0.2 °C colder too" {
+  expect either_side_of_noticeable(two_walls(13, 22), two_walls(16, 12), 79) == [:moved, :worse]
+}
+
 test "a patch moves a balcony's cold spot, whether it's above the slab or below" {
   balcony = Junction.balcony.as_built()
   patched = balcony.plus(:insulation, columns: (34, 36), rows: each((22, 24), (35, 37)))
-  found = compared(balcony, patched, 55)
-  expect found.verdict == :moved and grid.distance(found.from.cell, found.to.cell) < 5.0
+
+  // Where there's damp, the patch spreads that too.
+  (humidity, verdict) = each((20, Verdict.moved), (55, Verdict.worse))
+  found = compared(balcony, patched, humidity)
+  expect found.verdict == verdict and grid.distance(found.from.cell, found.to.cell) < 5.0
 }
 
 type Reach = Int where 1 <= it <= 6
@@ -128,8 +136,13 @@ test "a repair and its mirror image get the same verdict" (
 
 test "a block of insulation in a corner moves the cold spot to its foot" {
   (corner, last) = (Junction.corner.as_built(), each(25, 26, 29, 34))
-  found = compared(corner, corner.plus(:insulation, columns: (25, last), rows: (25, last)), 55)
-  expect (found.verdict, found.to.cell) == (:moved, cell_at(last + 1, 24))
+  humidity = each(20, 55)
+  found =
+    compared(corner, corner.plus(:insulation, columns: (25, last), rows: (25, last)), humidity)
+
+  // The two larger blocks chill the wall by over 0.2 °C, and spread any damp.
+  verdict: Verdict = if last >= 29 and humidity == 55 { :worse } else { :moved }
+  expect (found.verdict, found.to.cell) == (verdict, cell_at(last + 1, 24))
 }
 
 test "a corner that's lined all over, or cut into, keeps its cold spot" {
