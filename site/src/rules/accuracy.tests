@@ -72,6 +72,26 @@ type Thickness = Int where 1 <= it <= 4
 
 // Each board is let into one wall, and they meet only at the tip unless `is_lapped`. The corner is
 // small, so that the second opinion is quick.
+fn expect_close_corner(
+  wall: Solid,
+  upper_board: Solid,
+  left_board: Solid,
+  cells: Thickness,
+  is_lapped: Bool,
+) {
+  (back, end) = (54 - cells, if is_lapped { 54 - cells } else { 54 })
+  sheet = Sheet.filled(:outdoors)
+    .plus(wall, columns: (49, 59), rows: (49, 59))
+    .plus(upper_board, columns: (end, 59), rows: (back, 53))
+    .plus(left_board, columns: (back, 53), rows: (54, 59))
+    .plus(:room, columns: (54, 59), rows: (54, 59))
+
+  // Where steel tips meet in a wide cavity, squares of 1 cm are themselves 0.07 °C too cold.
+  is_sharp = wall == :gap and upper_board == :steel and left_board == :steel and not is_lapped
+  opinion = second_opinion(sheet, if is_sharp { 8 } else { 2 })
+  expect -3.0 < coldest_on_page(sheet) - opinion.coldest < 0.2
+}
+
 test "no corner of three materials reads noticeably warmer than it is, or 3 °C colder" (
   wall: Solid,
   upper_board: Solid,
@@ -80,11 +100,17 @@ test "no corner of three materials reads noticeably warmer than it is, or 3 °C 
   is_lapped: Bool,
 ) {
   set_time_limit(120s)
-  (back, end) = (54 - cells, if is_lapped { 54 - cells } else { 54 })
-  sheet = Sheet.filled(:outdoors)
-    .plus(wall, columns: (49, 59), rows: (49, 59))
-    .plus(upper_board, columns: (end, 59), rows: (back, 53))
-    .plus(left_board, columns: (back, 53), rows: (54, 59))
-    .plus(:room, columns: (54, 59), rows: (54, 59))
-  expect -3.0 < coldest_on_page(sheet) - second_opinion(sheet, 2).coldest < 0.2
+  expect_close_corner(wall, upper_board, left_board, cells, is_lapped)
+}
+
+test "nor do two steel boards whose tips meet in a wide cavity" {
+  set_time_limit(120s)
+  expect_close_corner(:gap, :steel, :steel, each(1..=4), false)
+}
+
+// The second opinion lets heat through the point where they meet, and the page lets none through.
+test "steel that meets other steel only at a corner can read 4 °C too warm" {
+  set_time_limit(120s)
+  sheet = Junction.frame.as_built().plus(:timber, columns: (37, 41), rows: (26, 26))
+  expect (coldest_on_page(sheet) - second_opinion(sheet, splits).coldest).is_near(4.0, 0.01)
 }

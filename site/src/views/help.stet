@@ -62,7 +62,7 @@ view Method() {
     <strong>"Leave a margin. "</strong>
     "Each cell is judged by the coldest point on its surface, which in a corner is the very tip. "
     "When it's 25 °C colder outdoors, a tip reads about 0.3 °C too cold in brick, and up to 3 °C in thin glass. "
-    "It can also read half a degree too warm, so don't rely on a close result."
+    "Around steel it can read a degree too warm, or more if steel meets steel only at a corner, so don't rely on a close result."
   </p>
   <p>
     <strong>"What's left out. "</strong>
