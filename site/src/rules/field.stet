@@ -60,9 +60,6 @@ pub proof fn sealed_air_is_an_air_gap(
   }
 
   prove if as_counted(drawing) returns sheet { identical(sheet, painted) }
-  prove if as_counted(drawing) returns _ and as_counted(painted) returns sheet {
-    identical(sheet, painted)
-  }
 }
 
 fn chilled(material: Material, chill: F64, weather: Weather) -> F64 {

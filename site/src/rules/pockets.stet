@@ -73,7 +73,6 @@ fn find_open_air(drawing: Sheet) -> List<Bool> {
   var waiting = grid.cells_where(cell => is_opening(drawing, cell))
   prove every cell in waiting { is_open(drawing, cell) } by { is_open_within(drawing, cell, 1) }
   while waiting.pop() is some(cell) {
-    invariant is_reached.size == cell_count
     invariant every it in waiting { is_open(drawing, it) }
     invariant every it in 0..cell_count {
       if is_reached[it] { is_open(drawing, it) }
@@ -117,8 +116,6 @@ spec fn is_next_reached(drawing: Sheet, is_reached: [Bool], cell: Cell) -> Bool 
 proof fn is_open_within(drawing: Sheet, cell: Cell, count: Int) {
   require gets_out(drawing, cell, count)
   claim is_open(drawing, cell)
-
-  prove gets_out(drawing, cell, Steps { count }.count)
 }
 
 proof fn openness_spreads(drawing: Sheet, cell: Cell) {
@@ -135,7 +132,6 @@ proof fn openness_spreads(drawing: Sheet, cell: Cell) {
     }
   } by {
     if neighbor(cell, direction) is some(next) {
-      prove any back: Direction { neighbor(next, back) == cell }
       prove every steps: Steps {
         if gets_out(drawing, cell, steps.count) { is_open(drawing, next) }
       } by {
@@ -170,7 +166,6 @@ proof fn ways_out_are_kept(drawing: Sheet, sheet: Sheet, cell: Cell, steps: Int)
   decreases steps
 
   if gets_out(drawing, cell, steps) {
-    is_open_within(drawing, cell, steps)
     prove every next: Cell {
       if gets_out(drawing, next, steps - 1) { gets_out(sheet, next, steps - 1) }
     } by {
