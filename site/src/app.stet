@@ -12,6 +12,7 @@ import ./views/commands
 import ./views/findings { Findings }
 import ./views/graph { Graph }
 import ./views/help { Help }
+import ./views/linings { Linings }
 import ./views/pictures { Pictures }
 import ./views/storage_alerts { StorageAlerts }
 import ./views/textures
@@ -56,6 +57,7 @@ view Page() {
         <Findings outcome={results.outcome}/>
         <Trial/>
       </aside>
+      <Linings/>
       <VersionTable/>
     </tabs.Panel>
     <dialog.ConfirmDialog/>

@@ -1,5 +1,5 @@
 // Steps and questions that the page's tests share.
-import test_tabs { BrowserTab, css, open_tab }
+import test_tabs { BrowserTab, css, open_tab, wait }
 
 // This is 36 cm of brick, in columns 20 to 37. With its films it resists 0.7575 m²·K/W, so its
 // surface is 0.33 of the way from the room's temperature to the outdoor one.
@@ -37,4 +37,22 @@ pub fn paint(tab: BrowserTab, material: Str, from: (Int, Int), to: (Int, Int)) {
 // Returns the path that a material is drawn with.
 pub fn shape_of(tab: BrowserTab, material: Str) -> Text {
   tab.attribute(css("#built .made-of-{material}"), "d") else panic("it has no path")
+}
+
+// Opens Find a lining, and waits for its answers.
+pub fn find_linings(tab: BrowserTab) {
+  tab.click("Find a lining")
+  wait(1s)
+}
+
+// Returns the answers against dew and then against mold too, inside and then outside.
+pub fn answers(tab: BrowserTab) -> List<Text> { tab.texts(css(".answers strong")) }
+
+// Each of these is a number of centimeters, "none" or "needs none".
+pub fn worded(wanted: [Str]) -> List<Text> {
+  wanted.map(it => match it {
+    "none" => "No lining was found that works."
+    "needs none" => "It needs no lining."
+    else => "{it} cm is the thinnest that works."
+  })
 }

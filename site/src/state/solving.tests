@@ -1,7 +1,7 @@
 // What the page shows when the solver's answer doesn't balance.
 import test_tabs { BrowserTab, css, open_tab }
 import ../rules/grid { cell_at }
-import ../steps { enter, figures, open_plain_wall, paint, point }
+import ../steps { answers, enter, figures, find_linings, open_plain_wall, paint, point }
 
 // Each is an error in the chills of two cells on the plain wall's indoor surface.
 table Fault   | upper: F64 | lower: F64 {
@@ -88,4 +88,14 @@ test "a version that doesn't settle has no figures, and no verdict rests on it"
     == ["Sound Showing 11.7 °C 60 0 39.6 W/m Open", "Faulty Not settled The one to beat Open"]
   expect tab.texts(css(".graph .legend")) == ["Now", "Mold", "Dew"]
   expect tab.attribute(css("path.before"), "d") == ""
+}
+
+test "a drawing that doesn't settle gets that reason in place of any linings"
+    with test_tabs, Solver = FaultySolver { fault: :slight } {
+  tab = open_plain_wall()
+  find_linings(tab)
+  expect answers(tab).size == 4
+  unsettle(tab)
+  expect tab.texts(css(".linings .alert, .linings dd, .linings td"))
+    == ["No lining can be tried. This drawing isn't settled, since its heat doesn't balance."]
 }

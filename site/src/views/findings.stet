@@ -31,7 +31,7 @@ pub view Summary(report: Report) {
   }
 }
 
-table advice(flaw: Flaw) -> Str {
+pub table advice(flaw: Flaw) -> Str {
   :no_surface  => "There's no indoor surface to check. Paint a wall with room air against it."
   :no_outdoors => "There's no outdoor air, so the heat has nowhere to go. Paint some."
   :hole        => "The room is open to the outdoors. Drafts aren't counted, so close the hole."
