@@ -56,3 +56,6 @@ pub fn worded(wanted: [Str]) -> List<Text> {
     else => "{it} cm is the thinnest that works."
   })
 }
+
+// Returns the list's rows, from inside 2 cm to outside 20 cm.
+pub fn linings(tab: BrowserTab) -> List<Text> { tab.texts(css(".linings tbody tr")) }

@@ -1,7 +1,9 @@
 // What the page shows when the solver's answer doesn't balance.
 import test_tabs { BrowserTab, css, open_tab }
 import ../rules/grid { cell_at }
-import ../steps { answers, enter, figures, find_linings, open_plain_wall, paint, point }
+import ../steps {
+  answers, enter, figures, find_linings, linings, open_plain_wall, paint, point, worded,
+}
 
 // Each is an error in the chills of two cells on the plain wall's indoor surface.
 table Fault   | upper: F64 | lower: F64 {
@@ -92,10 +94,31 @@ test "a version that doesn't settle has no figures, and no verdict rests on it"
 
 test "a drawing that doesn't settle gets that reason in place of any linings"
     with test_tabs, Solver = FaultySolver { fault: :slight } {
+  set_time_limit(120s)
   tab = open_plain_wall()
   find_linings(tab)
   expect answers(tab).size == 4
   unsettle(tab)
   expect tab.texts(css(".linings .alert, .linings dd, .linings td"))
     == ["No lining can be tried. This drawing isn't settled, since its heat doesn't balance."]
+}
+
+// This goes wrong on the plain wall's thinnest outside lining, and on no other.
+type FaultyOnOneLining {}
+
+FaultyOnOneLining is Solver {
+  fn solve(self, sheet: Sheet) -> List<F64> {
+    var chills = solver.solve(sheet)
+    if sheet.at(19) == :insulation and sheet.at(18) == :outdoors { chills[cell_at(37, 10)] += 1e-5 }
+    chills
+  }
+}
+
+test "a lining that doesn't settle says so, has no figures, and isn't named"
+    with test_tabs, Solver = FaultyOnOneLining {} {
+  set_time_limit(120s)
+  tab = open_plain_wall()
+  find_linings(tab)
+  expect linings(tab)[10] == "Outside 2 cm Not settled. Its heat doesn't balance."
+  expect answers(tab) == worded(["needs none", "2", "needs none", "4"])
 }

@@ -6,6 +6,7 @@ import ../state/finder { Obstacle }
 import ../state/wall
 import ./findings { advice }
 import ./lining_parts { BarrierWarning, TryButton }
+import ./lining_table { LiningTable }
 import ./units { centimeters, degrees }
 
 pub view Linings() {
@@ -35,6 +36,7 @@ pub view Linings() {
         }
       }
     </div>
+    if finder.is_open and finder.obstacle is none { <LiningTable/> }
   </section>
 }
 

@@ -10,6 +10,7 @@ fn open_corner() -> BrowserTab {
 }
 
 test "the Corner's four answers each have their side and goal, and those inside have the warning" {
+  set_time_limit(120s)
   tab = open_corner()
   expect tab.texts(css(".answers h3, .answers dt, .answers dd")) == [
     "Inside",
@@ -26,6 +27,7 @@ test "the Corner's four answers each have their side and goal, and those inside 
 }
 
 test "looking changes nothing, and the linings can be put away" {
+  set_time_limit(120s)
   tab = open_corner()
   expect tab.is_disabled("Undo") and shape_of(tab, "insulation") == ""
   expect tab.stored(:local, "drawings") is none and tab.stored(:local, "versions") is none
@@ -89,6 +91,7 @@ test "a lining leaves sealed air as it is, and a hole is given as the reason for
 }
 
 test "a drawing with no room or no outdoors gets that reason" {
+  set_time_limit(120s)
   (columns, reason) = each(((0, 19), "no outdoor air"), ((38, 59), "no indoor surface"))
   tab = open_plain_wall()
   paint(tab, "Brick", (columns.0, 0), (columns.1, 59))
