@@ -3,6 +3,7 @@ import widgets/toasts
 import ../rules/lining { Lining }
 import ../rules/survey { Lined }
 import ../state/finder
+import ../state/wall
 import ./units { centimeters }
 
 pub fn name_of(lining: Lining) -> Text { "{lining.side.label} {centimeters(lining.thickness)}" }
@@ -27,5 +28,14 @@ fn put_on(lined: Lined) {
     toasts.show("{name_of(lined.lining)} is on the drawing. Undo takes it off.")
   }
 
-  Window.scroll_into_view("built")
+  show_drawing()
+}
+
+// Scrolling at once could put the picture under the second half of a double click, which would
+// paint on it.
+action show_drawing() {
+  restart if running
+
+  await sleep(500ms)
+  if wall.stroke is none { Window.scroll_into_view("built") }
 }

@@ -123,3 +123,14 @@ test "trying a lining doesn't erase painting that this tab has missed" {
   expect shape_of(tab, "timber") == "M30 30H31v1H30z" and shape_of(tab, "insulation") == ""
   expect tab.count(css(".toast")) == 0
 }
+
+test "a double click tries a lining once, and then brings the drawing into view" {
+  set_time_limit(120s)
+  tab = open_corner()
+  tab.resize(1280, 500)
+  tab.double_click("Try inside 4 cm, against dew")
+  wait(1s)
+  expect figures(tab)[2..4] == ["0 of 66", "2"] and tab.bounding_box(css("#built")).y >= 0.0
+  tab.press("ctrl+z")
+  expect shape_of(tab, "insulation") == ""
+}
