@@ -4,6 +4,7 @@ import widgets/dialog
 import widgets/shortcuts
 import ../rules/balance { tolerance }
 import ../rules/grid
+import ../rules/lining { thickest }
 import ../rules/weather { mold_humidity }
 import ./commands
 import ./units { centimeters }
@@ -22,6 +23,8 @@ pub view Help() {
           <button class="end" on.click={@is_open = false}>"Close"</button>
         </header>
         <Method/>
+        <h3>"Find a lining"</h3>
+        <LiningRules/>
         <h3>"Keys"</h3>
         <p>
           "In a picture, the arrows move by a cell, or by five with Shift. Space starts a stroke, and Space again ends it."
@@ -69,5 +72,32 @@ view Method() {
     "Leaks, rising damp, drafts, sunshine, and the extra chill where a corner meets a ceiling. "
     "Moisture inside the wall is left out too, and indoor insulation can make that worse, "
     "so ask a builder before you line a wall."
+  </p>
+}
+
+view LiningRules() {
+  <p>
+    "It tries Insulation from {centimeters(1)} to {centimeters(thickest)} thick, inside and outside, each alone on the present drawing. "
+    "A lining takes the air on its side that's within that many rows and columns of a wall, so its corners are square. "
+    "Sealed room air is wall, and Glazing isn't. Air that sees Glazing along its row or column is left alone. "
+    "Thicker isn't always better, so it names the thinnest that leaves no damp, and the thinnest that leaves no mold either."
+  </p>
+  <p>
+    <strong>"Doesn't fit. "</strong>
+    "A lining doesn't fit if it takes no cell, seals any room air, or leaves no whole wall. "
+    "Nor does it if it runs along the picture's edge, farther from a wall on that edge than it's thick, "
+    "since no heat would get out there. It may still fit your real wall, so draw that with more air around it. "
+    "One that doesn't fit or doesn't settle is never named."
+  </p>
+  <p>
+    <strong>"Behind the lining. "</strong>
+    "An inside lining chills the old surface, where moisture can collect unseen. "
+    "If the middle of a cell that it covers is at or below the dew point, it needs a vapor barrier. "
+    "That changes no count, verdict or answer, and having no warning doesn't show that the wall is dry deeper in."
+  </p>
+  <p>
+    <strong>"Before you buy. "</strong>
+    "An answer holds only for the weather that's set, with no margin, so try your coldest night and dampest room. "
+    "It takes the lining to have no gaps, and to cover every wall in the picture, even a floor or a window's frame."
   </p>
 }

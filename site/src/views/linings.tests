@@ -134,3 +134,10 @@ test "a double click tries a lining once, and then brings the drawing into view"
   tab.press("ctrl+z")
   expect shape_of(tab, "insulation") == ""
 }
+
+test "How it works gives the rules for linings" {
+  tab = open_tab("/")
+  tab.click("How it works")
+  expect tab.has_text(css(".help"), "It tries Insulation from 2 cm to 20 cm thick")
+  expect tab.has_text(css(".help"), "needs a vapor barrier")
+}
