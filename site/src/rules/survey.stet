@@ -1,7 +1,8 @@
 // How each lining does on one drawing, and which is the thinnest that works.
+import ./balance { Balance }
 import ./field { Field }
 import ./grid { Cell, Direction, cell_count, neighbor }
-import ./lining { Lining, Misfit, Side, is_taken }
+import ./lining { Lining, Misfit, Side, is_lined }
 import ./pockets { counts_as }
 import ./report { Report, assess }
 import ./sheet { Sheet }
@@ -26,12 +27,27 @@ pub fn try_out(
   // The report is for the very drawing that trying the lining gives, in the same weather.
   claim if result is :lined(lined) {
     lined.lining == lining
+      and is_lined(drawing, lining, lined.sheet)
       and lined.report.field.weather == bare.field.weather
       and every cell in 0..cell_count {
         lined.report.field.sheet.at(cell) == counts_as(lined.sheet, cell)
-          and lined.sheet.at(cell)
-            == if is_taken(drawing, lining, cell) { :insulation } else { drawing.at(cell) }
       }
+  }
+
+  // A lining has figures just if it fits and settles.
+  claim match lining.fit(drawing) {
+    :misfit(why) => result is :misfit(it, reason) and it == lining and reason == why
+    :fits(sheet, _) => result is not :misfit(_, _)
+      and (result is :lined(_))
+        == Balance.measure(Field(sheet, bare.field.weather, solve(sheet))).is_settled()
+  }
+
+  claim if result is :lined(lined) and lining.fit(drawing) is :fits(_, cells) {
+    if lining.side == :inside {
+      is_coldest_behind(lined.behind, bare, lined.report.field, cells)
+    } else {
+      lined.behind is none
+    }
   }
 
   match lining.fit(drawing) {
@@ -51,8 +67,26 @@ pub fn try_out(
   }
 }
 
+spec fn is_covered(cell: Cell, taken: [Cell]) -> Bool {
+  any direction: Direction { neighbor(cell, direction) is some(next) and taken.has(next) }
+}
+
+spec fn is_coldest_behind(behind: F64?, bare: Report, lined: Field, taken: [Cell]) -> Bool {
+  opaque
+
+  lowest = behind else return every surface in bare.surfaces { not is_covered(surface.cell, taken) }
+  (any surface in bare.surfaces {
+    is_covered(surface.cell, taken) and lowest == lined.at(surface.cell)
+  })
+    and every surface in bare.surfaces {
+      if is_covered(surface.cell, taken) { lowest <= lined.at(surface.cell) }
+    }
+}
+
 // Returns none if the lining shares no side with the old surface.
 fn coldest_behind(bare: Report, lined: Field, taken: [Cell]) -> F64? {
+  claim is_coldest_behind(result, bare, lined, taken)
+
   bare.surfaces
     .filter(surface => {
       Direction.all.any(it => neighbor(surface.cell, it) is some(next) and taken.has(next))
