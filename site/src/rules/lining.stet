@@ -16,10 +16,8 @@ pub type Thickness = Int where 1 <= it <= thickest
 
 pub data Lining { side: Side, thickness: Thickness }
 
-pub const all: List<Lining> = List.filled_by(thickest, i => Lining {
-  side: :inside,
-  thickness: i + 1,
-}) + List.filled_by(thickest, i => Lining { side: :outside, thickness: i + 1 })
+pub const all: List<Lining> =
+  Side.all.flat_map(side => List.filled_by(thickest, i => Lining { side, thickness: i + 1 }))
 
 pub type Misfit = takes_no_cell | reaches_the_edge | seals_air | leaves_no_whole_wall
 
