@@ -20,7 +20,8 @@ pub fn unroll(report: Report, baseline: Report?) -> Profile {
   var profile = Profile { lowest: weather.indoor, highest: weather.indoor }
   profile.make_room_for(weather.dew_point())
   for stretch in walks.stretches(report.field.sheet) {
-    now = profile.plot(stretch.map(face => report.field.coldest_on_edge(face.cell, face.toward)))
+    edges = stretch.map(face => report.field.coldest_on_edge(face.cell, face.toward))
+    now = profile.plot(edges.map(edge => weather.lowered(edge)))
     profile.now.push(now)
     if baseline is some(earlier) and not earlier.surfaces.is_empty() {
       before = profile.plot(stretch.map(face => earlier.surface_near(face.cell).temperature))

@@ -1,5 +1,6 @@
 import ../rules/helpers { report_on, winter }
 import ../rules/junctions { Junction }
+import ../rules/weather { Weather }
 
 test "a balcony's two rooms are side by side, and mirror each other" {
   report = report_on(Junction.balcony.as_built(), winter)
@@ -13,8 +14,13 @@ test "a balcony's two rooms are side by side, and mirror each other" {
   }
 }
 
-test "the graph dips as low as the coldest surface" {
-  report = report_on(each(Junction.all).as_built(), winter)
+test "the graph dips as low as the coldest surface, with or without a margin" {
+  weather = each(
+    winter,
+    Weather { ..winter, margin: 2.0 },
+    Weather { ..winter, outdoor: 15.0, margin: 4.0 },
+  )
+  report = report_on(each(Junction.all).as_built(), weather)
   temperatures = unroll(report, none).now.flat_map(line => line).map(point => -point.y)
   expect temperatures.min() == report.coldest()?.temperature
 }

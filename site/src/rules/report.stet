@@ -5,7 +5,8 @@ import ./field { Field, is_between_airs }
 import ./grid { Cell, Direction, cell_count, neighbor, squared_distance }
 import ./sheet { keeps_out_the_cold }
 
-// A solid cell that shares an edge with the room's air, and the coldest point on such an edge.
+// A solid cell that shares an edge with the room's air, and the coldest point on such an edge,
+// less the safety margin.
 pub data Surface { cell: Cell, temperature: F64 }
 
 pub type Report {
@@ -48,10 +49,16 @@ spec fn is_indoor_surface(field: Field, cell: Int) -> Bool {
   any direction: Direction { is_indoor_edge(field, cell, direction) }
 }
 
+// An edge is read at its coldest point, less the margin, and no lower than the colder air.
+spec fn reading(field: Field, cell: Cell, direction: Direction) -> F64 {
+  weather = field.weather
+  max(field.coldest_on_edge(cell, direction) - weather.margin, min(weather.indoor, weather.outdoor))
+}
+
 // Whether the cell has an indoor edge that's at or below this temperature.
 spec fn is_as_cold_as(field: Field, cell: Int, limit: F64) -> Bool {
   any direction: Direction {
-    is_indoor_edge(field, cell, direction) and field.coldest_on_edge(cell, direction) <= limit
+    is_indoor_edge(field, cell, direction) and reading(field, cell, direction) <= limit
   }
 }
 
@@ -62,12 +69,10 @@ spec fn gathers_dew(field: Field, cell: Int) -> Bool {
 // Whether this is the temperature on the coldest of the cell's indoor edges.
 spec fn is_own_temperature(field: Field, cell: Cell, temperature: F64) -> Bool {
   (any direction: Direction {
-    is_indoor_edge(field, cell, direction) and temperature == field.coldest_on_edge(cell, direction)
+    is_indoor_edge(field, cell, direction) and temperature == reading(field, cell, direction)
   })
     and every direction: Direction {
-      if is_indoor_edge(field, cell, direction) {
-        temperature <= field.coldest_on_edge(cell, direction)
-      }
+      if is_indoor_edge(field, cell, direction) { temperature <= reading(field, cell, direction) }
     }
 }
 
@@ -93,7 +98,7 @@ pub fn assess(take field: Field) -> Outcome {
 // Returns none unless that edge of the cell is an indoor surface.
 fn face_temperature(field: Field, cell: Cell, direction: Direction) -> F64? {
   if field.sheet.faces(cell, direction, :room) {
-    field.coldest_on_edge(cell, direction)
+    field.weather.lowered(field.coldest_on_edge(cell, direction))
   } else {
     none
   }
@@ -180,11 +185,23 @@ pub fn Report.coldest(self) -> Surface? {
     }
   }
 
-  // In a symmetric wall, only rounding tells two spots apart. Taking the first keeps the mark
-  // still.
   lowest = try @surfaces.min_by(surface => surface.temperature)
-  first = @surfaces.first_where(it => it.temperature.is_near(lowest.temperature, 1e-9)) else lowest
+  tied = @surfaces.filter(it => it.temperature.is_near(lowest.temperature, 1e-9))
+
+  // Surfaces that the margin has taken down to the coldest air all tie, so the mark goes by how
+  // cold they were. In a symmetric wall, only rounding tells two spots apart. Taking the first
+  // keeps the mark still.
+  least = tied.map(it => without_margin(@field, it.cell)).min() else panic("the lowest is tied")
+  first = tied.first_where(it => without_margin(@field, it.cell).is_near(least, 1e-9)) else lowest
   Surface { cell: first.cell, temperature: lowest.temperature }
+}
+
+fn without_margin(field: Field, cell: Cell) -> F64 {
+  Direction.all
+      .filter(direction => field.sheet.faces(cell, direction, :room))
+      .map(direction => field.coldest_on_edge(cell, direction))
+      .min()
+    else panic("it's an indoor surface")
 }
 
 // Returns every cell that's as cold as the coldest, but for rounding. A symmetric wall has several.

@@ -3,7 +3,7 @@ import ./helpers { brick_wall, report_on, winter }
 import ./junctions { Junction }
 import ./lining { Thickness }
 import ./solver { solve }
-import ./weather { Humidity, Weather, cold_night }
+import ./weather { Humidity, Margin, Weather, cold_night }
 
 fn tried(drawing: Sheet, weather: Weather, side: Side, thickness: Thickness) -> Lined {
   :lined(lined) = try_out(Lining { side, thickness }, drawing, report_on(drawing, weather), solve)
@@ -20,8 +20,8 @@ fn words_for(found: Answer) -> Text {
 }
 
 // These are against dew and then against mold too, inside and then outside.
-fn answers(drawing: Sheet, humidity: Humidity) -> List<Text> {
-  bare = report_on(drawing, Weather { ..cold_night, humidity })
+fn answers(drawing: Sheet, humidity: Humidity, margin: Margin = 0.0) -> List<Text> {
+  bare = report_on(drawing, Weather { ..cold_night, humidity, margin })
   candidates = lining.all.map(it => try_out(it, drawing, bare, solve))
   Side.all.flat_map(side => Goal.all.map(goal => words_for(answer(bare, candidates, side, goal))))
 }
@@ -31,6 +31,12 @@ test "the Corner takes more lining in a damper room, and none that doesn't fit i
   expect answers(corner, 55) == ["4 cm", "10 cm", "2 cm", "6 cm"]
   expect answers(corner, 65) == ["8 cm", "none", "4 cm", "14 cm"]
   expect answers(corner.plus(:brick, columns: (3, 8), rows: (9, 59)), 65)[2..] == ["4 cm", "none"]
+}
+
+test "the Corner takes more lining as the margin grows" {
+  corner = Junction.corner.as_built()
+  expect answers(corner, 55, margin: 1.0) == ["4 cm", "12 cm", "4 cm", "8 cm"]
+  expect answers(corner, 55, margin: 2.0) == ["6 cm", "18 cm", "4 cm", "10 cm"]
 }
 
 test "no lining is named if none meets the goal" {

@@ -1,10 +1,12 @@
-// The air on each side of the wall, and the moisture that the room's air holds.
+// The air on each side of the wall, the moisture that the room's air holds, and the safety margin.
 import json { Json }
 
 pub type Celsius = F64 where -50.0 <= it <= 50.0, "Enter a temperature from −50 to 50 °C."
 pub type Humidity = Int where 1 <= it <= 100, "Enter a whole number from 1 to 100."
+pub type Margin = F64 where 0.0 <= it <= 5.0, "Enter a safety margin from 0 to 5 °C."
 
-pub data Weather { indoor: Celsius, outdoor: Celsius, humidity: Humidity }
+// `margin` is how much colder than its drawing the real wall's indoor surface is taken to be.
+pub data Weather { indoor: Celsius, outdoor: Celsius, humidity: Humidity, margin: Margin = 0.0 }
 pub Weather is Json
 
 pub const cold_night = Weather { indoor: 20.0, outdoor: -5.0, humidity: 55 }
@@ -21,6 +23,10 @@ pub fn Weather.coldest(self) -> F64 { min(@indoor, @outdoor) }
 pub fn Weather.warmest(self) -> F64 { max(@indoor, @outdoor) }
 
 pub fn Weather.is_warmer_outdoors(self) -> Bool { @outdoor > @indoor }
+
+// Takes the margin off an indoor surface's temperature. No cell is ever colder than the coldest
+// air, so it stops there.
+pub fn Weather.lowered(self, surface: F64) -> F64 { max(surface - @margin, @coldest()) }
 
 pub fn Weather.dew_point(self) -> F64 {
   claim if @humidity == 100 { result == @indoor }
