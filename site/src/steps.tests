@@ -14,6 +14,8 @@ pub fn enter(tab: BrowserTab, field: Str, text: Str) {
   tab.press("enter")
 }
 
+pub fn set_margin(tab: BrowserTab, text: Str) { enter(tab, "Safety margin, °C", text) }
+
 // Returns the coldest surface, the dew point, the damp cells, the moldy ones and the heat.
 pub fn figures(tab: BrowserTab) -> List<Text> { tab.texts(css(".findings dd")) }
 

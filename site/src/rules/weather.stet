@@ -3,7 +3,7 @@ import json { Json }
 
 pub type Celsius = F64 where -50.0 <= it <= 50.0, "Enter a temperature from −50 to 50 °C."
 pub type Humidity = Int where 1 <= it <= 100, "Enter a whole number from 1 to 100."
-pub type Margin = F64 where 0.0 <= it <= 5.0, "Enter a safety margin from 0 to 5 °C."
+pub type Margin = F64 where 0.0 <= it <= 5.0
 
 // `margin` is how much colder than its drawing the real wall's indoor surface is taken to be.
 pub data Weather { indoor: Celsius, outdoor: Celsius, humidity: Humidity, margin: Margin = 0.0 }
@@ -17,6 +17,11 @@ pub const mold_humidity = 80
 // These are the constants of the Magnus formula, for vapor over liquid water.
 const magnus_b = 17.62
 const magnus_c = 243.12
+
+// In many countries, a phone's keypad has a comma and no point.
+pub fn read_margin(typed: Str) -> Margin? {
+  Margin.of(try typed.trim().replace(",", ".").to_float())
+}
 
 pub fn Weather.coldest(self) -> F64 { min(@indoor, @outdoor) }
 

@@ -42,3 +42,15 @@ test "in any room from 0 to 40 °C, the dew and mold points are within 0.1 °C b
     }
   }
 }
+
+test "a margin is any number from 0 to 5, with a point or a comma, and nothing else" {
+  for (typed, margin) in [
+    ("0", 0.0), ("5", 5.0), (" 0.04 ", 0.04), (".5", 0.5), ("2.", 2.0), ("1,25", 1.25),
+  ] {
+    expect read_margin(typed) == margin
+  }
+
+  for typed in ["", " ", "5.0001", "-0.1", "−1", "1.2.3", "1e", "two", "NaN", "inf", "1e999"] {
+    expect read_margin(typed) is none
+  }
+}

@@ -1,15 +1,16 @@
 // What the page does when the browser won't keep something, or gives it back damaged.
 import test_tabs { BrowserTab, css }
-import ../steps { enter, open_plain_wall }
+import ../steps { enter, open_plain_wall, set_margin }
 
 with test_tabs
 
-type Change = painting | weather | saving | choosing | deleting
+type Change = painting | weather | margin | saving | choosing | deleting
 
 fn make(tab: BrowserTab, change: Change) {
   match change {
     :painting => for _ in 0..2 { tab.press_in(css("#built"), "space") }
     :weather => tab.type("Humidity slider", "70")
+    :margin => set_margin(tab, "1.5")
     :saving => enter(tab, "Name for this version", "New")
     :choosing => tab.type("Version to compare with", "Second")
     :deleting => for step in ["Delete First", "Delete"] { tab.click(step) }

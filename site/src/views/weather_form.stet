@@ -1,6 +1,6 @@
-// The two temperatures and the humidity. Each has a slider for the usual range, and a field for
-// more.
-import ../rules/weather { Celsius }
+// The two temperatures, the humidity and the safety margin. Each has a slider for the usual range,
+// and a field for more.
+import ../rules/weather { Celsius, Margin, read_margin }
 import ../state/climate
 
 pub view WeatherForm() {
@@ -41,7 +41,46 @@ pub view WeatherForm() {
       />
       <span>"%"</span>
     </div>
+    <SafetyMargin/>
   </section>
+}
+
+view SafetyMargin() {
+  // Each refusal in a row draws the sentence anew, so that a screen reader says it again.
+  var refusals = 0
+
+  fn offer(margin: Margin?) {
+    @refusals = if margin is none { @refusals + 1 } else { 0 }
+    if margin is some(degrees) { climate.set_margin(degrees) }
+  }
+
+  <span>"Safety margin"</span>
+  <input
+    type="range"
+    aria-label="Safety margin slider"
+    min="0"
+    max="5"
+    step="0.1"
+    value={climate.current.margin}
+    on.input={offer(value)}
+  />
+
+  // This takes text, since a field for numbers drops what it can't read without giving the range.
+  <div class="input">
+    <input
+      inputmode="decimal"
+      autocomplete="off"
+      aria-label="Safety margin, °C"
+      value={climate.current.margin.without_exponent()}
+      on.change={offer(read_margin(value))}
+    />
+    <span>"°C"</span>
+  </div>
+  if @refusals > 0 {
+    <p class="refusal danger" role="alert" key={@refusals}>
+      "The safety margin has to be a number from 0 to 5 °C."
+    </p>
+  }
 }
 
 view Temperature(label: Str, degrees: Celsius, lowest: Int, highest: Int, on.change: Celsius) {

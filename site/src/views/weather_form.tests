@@ -1,0 +1,87 @@
+// Entering and keeping the safety margin.
+import test_tabs { BrowserTab, css, open_tab }
+import ../steps { figures, open_plain_wall, paint, set_margin, shape_of }
+
+with test_tabs
+
+const field = "Safety margin, °C"
+const refusal = "The safety margin has to be a number from 0 to 5 °C."
+
+fn margin_and_coldest(tab: BrowserTab) -> Text { "{tab.value(field)}: {figures(tab)[0]}" }
+
+test "the margin starts at 0, and takes anything from 0 to 5" {
+  tab = open_tab("/")
+  expect margin_and_coldest(tab) == "0: 7.1 °C"
+  for (typed, shown) in [("5", "5: 2.1 °C"), ("0,52", "0.52: 6.5 °C"), ("0", "0: 7.1 °C")] {
+    set_margin(tab, typed)
+    expect margin_and_coldest(tab) == shown and not tab.is_visible(refusal)
+  }
+}
+
+test "any other margin is refused with the range, and the last good one stays" {
+  tab = open_tab("/")
+  key = each("enter", "tab")
+  for typed in ["5.1", "-1", "−1", "", "one", "NaN"] {
+    for good in ["1", "1.5"] { set_margin(tab, good) }
+    before = figures(tab)
+    expect not tab.is_visible(refusal)
+    tab.type(field, typed)
+    tab.press(key)
+    expect tab.texts(css("[role=alert]")) == [refusal]
+    expect figures(tab) == before and margin_and_coldest(tab) == "1.5: 5.6 °C"
+  }
+
+  tab.type("Safety margin slider", "2")
+  expect margin_and_coldest(tab) == "2: 5.1 °C" and not tab.is_visible(refusal)
+}
+
+test "there's one margin for all junctions and tabs, and it outlasts a reload" {
+  (tab, other) = (open_tab("/"), open_plain_wall())
+  set_margin(tab, "1.5")
+  set_margin(tab, "5.1")
+  expect margin_and_coldest(other) == "1.5: 10.2 °C"
+  other.type("Humidity slider", "60")
+  tab.reload()
+  expect margin_and_coldest(tab) == "1.5: 5.6 °C" and tab.value("Humidity slider") == "60"
+  expect margin_and_coldest(open_tab("/")) == "1.5: 5.6 °C"
+}
+
+test "changing the margin is no step of Undo" {
+  tab = open_plain_wall()
+  set_margin(tab, "1")
+  expect tab.is_disabled("Undo")
+  paint(tab, "Insulation", (15, 0), (19, 59))
+  set_margin(tab, "2")
+  tab.click("Undo")
+  expect margin_and_coldest(tab) == "2: 9.7 °C" and tab.is_disabled("Undo")
+}
+
+// Returns the letters of Your own as it's built, with a lining on the room's side.
+fn saved_wall(lining: Str) -> Text {
+  ("o".repeat(20) + "b".repeat(18) + lining + "r".repeat(22 - lining.size)).repeat(60)
+}
+
+test "what was saved before there was a margin is all shown, with a margin of 0" {
+  tab = open_plain_wall()
+  version = `{"name":"Bare","sheet":"` + saved_wall("") + `"}`
+  tab.store(:local, "weather", `{"indoor":18,"outdoor":-10,"humidity":60}`)
+  tab.store(:local, "drawings", `{"sheets":[["own","` + saved_wall("i") + `"]]}`)
+  tab.store(:local, "versions", `{"by_junction":[["own",{"versions":[` + version + `]}]]}`)
+  tab.reload()
+  fields: List<Text> = ["Indoors, °C", "Outdoors, °C", "Humidity in the room, %", field]
+  expect fields.map(it => tab.value(it)) == ["18", "-10", "60", "0"]
+  expect shape_of(tab, "insulation").starts_with("M38 0H39") and figures(tab)[0] == "12.7 °C"
+  expect tab.texts(css("tbody tr")) == ["Bare 8.8 °C 60 0 44.4 W/m The one to beat Open"]
+  expect tab.count(css(".keeping")) == 0
+}
+
+test "the margin can be set by the keys, and its digits pick no material" {
+  tab = open_tab("/")
+  tab.focus("Humidity in the room, %")
+  for key in ["tab", "right", "right", "right"] { tab.press(key) }
+  expect margin_and_coldest(tab) == "0.3: 6.8 °C"
+  for key in ["tab", "ctrl+a", "2", "enter"] { tab.press(key) }
+  expect margin_and_coldest(tab) == "2: 5.1 °C" and tab.is_focused(field)
+  for _ in 0..2 { tab.press_in(css("#built"), "space") }
+  expect shape_of(tab, "insulation") != "" and shape_of(tab, "timber") == ""
+}
