@@ -2,6 +2,7 @@
 import icons { Icon }
 import ../rules/balance { Balance, tolerance }
 import ../rules/report { Flaw, Outcome, Report, Surface }
+import ./margin_note { MarginNote }
 import ./units { degrees, watts }
 
 pub view Findings(outcome: Outcome) {
@@ -9,6 +10,7 @@ pub view Findings(outcome: Outcome) {
     match outcome {
       :settled(report) => {
         <Summary report={report}/>
+        <MarginNote subject="These results" report={report}/>
         if report.coldest() is some(coldest) {
           <Figures report={report} coldest={coldest}/>
         }

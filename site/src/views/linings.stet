@@ -7,6 +7,7 @@ import ../state/wall
 import ./findings { advice }
 import ./lining_parts { BarrierWarning, TryButton }
 import ./lining_table { LiningTable }
+import ./margin_note { MarginNote }
 import ./units { centimeters, degrees }
 
 pub view Linings() {
@@ -17,6 +18,7 @@ pub view Linings() {
         <p>
           "Find the thinnest lining that works on this drawing, inside or outside, in the weather that's set above."
         </p>
+        <MarginNote subject="The linings"/>
       </hgroup>
       <button aria-expanded={finder.is_open} on.click={finder.toggle()}>
         "Find a lining"

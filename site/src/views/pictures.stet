@@ -7,6 +7,7 @@ import ../state/results
 import ../state/versions
 import ../state/wall
 import ./findings { Summary }
+import ./margin_note { MarginNote }
 import ./marks
 import ./probe { Probe }
 import ./sealed_air
@@ -26,7 +27,10 @@ pub view Pictures() {
 
     // On a phone the findings are two screens down, so their headline is moved up to the painting.
     if results.settled is some(report) {
-      <div class="nearby"><Summary report={report}/></div>
+      <div class="nearby">
+        <Summary report={report}/>
+        <MarginNote subject="These results" report={report}/>
+      </div>
     }
     <figure>
       <Picture id="thermal" label="Temperatures">

@@ -10,6 +10,7 @@ import ../rules/report { Flaw, Report }
 import ../rules/shelf { Version }
 import ../state/versions
 import ../state/wall
+import ./margin_note { MarginNote }
 import ./marks
 import ./textures
 import ./units { degrees, watts }
@@ -66,6 +67,7 @@ pub view VersionTable() {
       <p>
         "They're kept in this browser, and all are worked out for the weather that's set above."
       </p>
+      <MarginNote subject="Their results"/>
     </hgroup>
     <data_table.Table table={@table} label="Versions" empty="You haven't saved any yet.">
       view cell(row, field) { <Entry row={row} field={field}/> }

@@ -1,0 +1,1 @@
+.margin-note { margin: 0; font-size: 0.8125rem; color: var(--foreground); overflow-wrap: anywhere }
