@@ -1,4 +1,5 @@
 .findings { display: grid; gap: 0.75rem; font-variant-numeric: tabular-nums }
+.findings :global(.note-line) { margin-block: -0.375rem }
 dl, dd { margin: 0 }
 
 .headline {
@@ -33,4 +34,5 @@ dl, dd { margin: 0 }
 
 @media (max-width: 40rem) {
   .findings :is(.headline, .alert.warning) { display: none }
+  .findings :global(.note-line) { margin-top: 0 }
 }

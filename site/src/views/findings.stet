@@ -10,7 +10,7 @@ pub view Findings(outcome: Outcome) {
     match outcome {
       :settled(report) => {
         <Summary report={report}/>
-        <MarginNote subject="These results" report={report}/>
+        <MarginNote subject="These results" coldest={report.coldest()?.temperature}/>
         if report.coldest() is some(coldest) {
           <Figures report={report} coldest={coldest}/>
         }

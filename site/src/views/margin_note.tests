@@ -50,8 +50,7 @@ test "the results say so when the margin stops at the coldest air" {
   expect figures(tab)[0] == "18.3 °C" and notes(tab)[0].ends_with("margin of 1 °C.")
   set_margin(tab, "5")
   expect figures(tab)[0] == "18.0 °C"
-  expect notes(tab)[0]
-    .ends_with("5 °C. It takes no surface below the coldest air, which is 18.0 °C.")
+  expect notes(tab)[0].ends_with("5 °C. It takes no surface below the coldest air's 18.0 °C.")
 }
 
 test "the margin lowers the reading on the surface, and none within the wall" {
@@ -156,6 +155,21 @@ test "on a phone the margin fits, and is told of beside the headline under the p
     expect not tab.overflows_horizontally(css("html, .weather"))
   }
 
+  (refusal, note) =
+    (tab.bounding_box(css(".refusal")), tab.bounding_box(css(".findings .margin-note")))
+  expect refusal.y + refusal.height <= note.y
   expect tab.texts(css(".nearby .margin-note"))
     == ["These results include a safety margin of 1.5 °C."]
+}
+
+test "a button that's pressed straight after a margin is typed stays under the pointer" {
+  set_time_limit(120s)
+  tab = open_tab("/")
+  tab.resize(each(360, 1360), 800)
+  tab.type("Safety margin, °C", each("1", "9"))
+  tab.hover("Patch in the corner")
+  tab.pointer_down()
+  wait(100ms)
+  tab.pointer_up()
+  expect tab.texts(css(".versions .name"))[1] == "Patch in the corner Showing"
 }

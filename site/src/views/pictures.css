@@ -13,5 +13,5 @@ figcaption { margin-top: 0.5rem; font-size: 0.8125rem; color: var(--muted-foregr
 
 @media (max-width: 40rem) {
   .pictures { grid-template-columns: 1fr }
-  .nearby { display: grid; gap: 0.375rem }
+  .nearby { display: grid; gap: 0.25rem; margin-bottom: -0.75rem }
 }

@@ -29,7 +29,7 @@ pub view Pictures() {
     if results.settled is some(report) {
       <div class="nearby">
         <Summary report={report}/>
-        <MarginNote subject="These results" report={report}/>
+        <MarginNote subject="These results" coldest={report.coldest()?.temperature}/>
       </div>
     }
     <figure>

@@ -76,11 +76,13 @@ view SafetyMargin() {
     />
     <span>"°C"</span>
   </div>
-  if @refusals > 0 {
-    <p class="refusal danger" role="alert" key={@refusals}>
-      "The safety margin has to be a number from 0 to 5 °C."
-    </p>
-  }
+  <div class="refusal">
+    if @refusals > 0 {
+      <p class="danger" role="alert" key={@refusals}>
+        "The safety margin has to be a number from 0 to 5 °C."
+      </p>
+    }
+  </div>
 }
 
 view Temperature(label: Str, degrees: Celsius, lowest: Int, highest: Int, on.change: Celsius) {
