@@ -68,6 +68,13 @@ view Method() {
     "Around steel it can read a degree too warm, or more if steel meets steel only at a corner, so don't rely on a close result."
   </p>
   <p>
+    <strong>"Safety margin. "</strong>
+    "A real wall is often colder than its drawing, because the brick is wet or a wardrobe stands against it. "
+    "Set a margin of up to 5 °C, and it's taken off every indoor surface, though never to below the coldest air. "
+    "The marks, the graph, the humidity limit, the verdicts, the saved versions and the linings all go by what's left. "
+    "The dew and mold points, the heat, the colors and the temperatures within the wall or behind a lining stay as they are."
+  </p>
+  <p>
     <strong>"What's left out. "</strong>
     "Leaks, rising damp, drafts, sunshine, and the extra chill where a corner meets a ceiling. "
     "Moisture inside the wall is left out too, and indoor insulation can make that worse, "
@@ -97,7 +104,7 @@ view LiningRules() {
   </p>
   <p>
     <strong>"Before you buy. "</strong>
-    "An answer holds only for the weather that's set, with no margin, so try your coldest night and dampest room. "
+    "An answer holds only for the weather and the safety margin that are set, so try your coldest night and dampest room. "
     "It takes the lining to have no gaps, and to cover every wall in the picture, even a floor or a window's frame."
   </p>
 }

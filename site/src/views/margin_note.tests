@@ -173,3 +173,10 @@ test "a button that's pressed straight after a margin is typed stays under the p
   tab.pointer_up()
   expect tab.texts(css(".versions .name"))[1] == "Patch in the corner Showing"
 }
+
+test "How it works explains the margin" {
+  tab = open_tab("/")
+  tab.click("How it works")
+  expect tab.has_text(css(".help"), "Set a margin of up to 5 °C")
+  expect tab.has_text(css(".help"), "only for the weather and the safety margin that are set")
+}
