@@ -1,5 +1,5 @@
 // The books on a field's heat, which say whether its temperatures are steady.
-import ./field { Field }
+import ./field { Field, differ_only_in_margin }
 import ./grid { Cell, Direction, cell_count, neighbor }
 
 // This is in W/m, as all of a Balance is.
@@ -89,4 +89,10 @@ pub fn Balance.is_settled(self) -> Bool {
   claim result == ((@entering - @leaving).abs() <= 0.001 and @astray <= 0.001)
 
   (@entering - @leaving).abs() <= tolerance and @astray <= tolerance
+}
+
+// So a margin changes neither the heat, nor whether a wall is settled.
+pub proof fn margin_changes_no_heat(a: Field, b: Field) {
+  require differ_only_in_margin(a, b)
+  claim identical(Balance.measure(a), Balance.measure(b))
 }

@@ -6,7 +6,7 @@ import ./grid {
 import ./materials { Material }
 import ./pockets { as_counted, counts_as, is_sealed }
 import ./sheet { Sheet }
-import ./weather { Weather }
+import ./weather { Margin, Weather }
 
 // `sheet` is the drawing, with Air gap in place of any room air that's sealed.
 pub type Field {
@@ -179,4 +179,48 @@ pub proof fn heat_is_passed_on(
 proof fn flows_cancel(link: F64, a: F64, b: F64) {
   require 0.0 <= link <= 100.0, -50.0 <= a <= 50.0, -50.0 <= b <= 50.0
   claim (link * (a - b) + link * (b - a)).abs() <= 1e-9
+}
+
+pub spec fn differ_only_in_margin(a: Field, b: Field) -> Bool {
+  identical(a.sheet, b.sheet)
+    and identical(a.media, b.media)
+    and identical(a.temperatures, b.temperatures)
+    and identical(b.weather, Weather { ..a.weather, margin: b.weather.margin })
+}
+
+pub proof fn margin_changes_no_field(
+  drawing: Sheet,
+  weather: Weather,
+  margin: Margin,
+  chills: [F64],
+) {
+  require chills.size == cell_count
+  claim if Field(drawing, weather, chills) returns a
+      and Field(drawing, Weather { ..weather, margin }, chills) returns b {
+    differ_only_in_margin(a, b)
+  }
+}
+
+// The colors, the heat and the temperatures within the wall all come from these.
+pub proof fn margin_changes_no_reading(
+  a: Field,
+  b: Field,
+  cell: Cell,
+  direction: Direction,
+  corner: Corner,
+) {
+  require differ_only_in_margin(a, b)
+  claim identical(a.at(cell), b.at(cell))
+  claim identical(a.at_corner(corner), b.at_corner(corner))
+  claim identical(a.on_edge(cell, direction), b.on_edge(cell, direction))
+  claim identical(a.outflow(cell, direction), b.outflow(cell, direction))
+}
+
+pub proof fn margin_changes_no_edge(a: Field, b: Field, cell: Cell, direction: Direction) {
+  require differ_only_in_margin(a, b)
+  claim a.coldest_on_edge(cell, direction) == b.coldest_on_edge(cell, direction)
+
+  (start, end) = ends_of_edge(cell, direction)
+  margin_changes_no_reading(a, b, cell, direction, start)
+  margin_changes_no_reading(a, b, cell, direction, end)
 }

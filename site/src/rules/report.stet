@@ -1,9 +1,10 @@
 // What a settled field says about the room's side of the wall. The page draws every result from a
 // Report, and there's no way to make one from a field that doesn't balance.
 import ./balance { Balance }
-import ./field { Field, is_between_airs }
+import ./field { Field, differ_only_in_margin, is_between_airs, margin_changes_no_edge }
 import ./grid { Cell, Direction, cell_count, neighbor, squared_distance }
 import ./sheet { keeps_out_the_cold }
+import ./weather { more_margin_is_never_warmer }
 
 // A solid cell that shares an edge with the room's air, and the coldest point on such an edge,
 // less the safety margin.
@@ -51,6 +52,8 @@ spec fn is_indoor_surface(field: Field, cell: Int) -> Bool {
 
 // An edge is read at its coldest point, less the margin, and no lower than the colder air.
 spec fn reading(field: Field, cell: Cell, direction: Direction) -> F64 {
+  claim result <= field.coldest_on_edge(cell, direction)
+
   weather = field.weather
   max(field.coldest_on_edge(cell, direction) - weather.margin, min(weather.indoor, weather.outdoor))
 }
@@ -97,6 +100,12 @@ pub fn assess(take field: Field) -> Outcome {
 
 // Returns none unless that edge of the cell is an indoor surface.
 fn face_temperature(field: Field, cell: Cell, direction: Direction) -> F64? {
+  claim (result is not none) == is_indoor_edge(field, cell, direction)
+  claim if result is some(temperature) {
+    identical(temperature, reading(field, cell, direction))
+      and is_between_airs(temperature, field.weather)
+  }
+
   if field.sheet.faces(cell, direction, :room) {
     field.weather.lowered(field.coldest_on_edge(cell, direction))
   } else {
@@ -180,7 +189,9 @@ pub fn Report.coldest(self) -> Surface? {
   claim every cell in 0..cell_count {
     every direction: Direction {
       if is_indoor_edge(@field, cell, direction) {
-        result is some(coldest) and coldest.temperature <= @field.coldest_on_edge(cell, direction)
+        result is some(coldest)
+          and coldest.temperature <= @field.coldest_on_edge(cell, direction)
+          and coldest.temperature <= reading(@field, cell, direction)
       }
     }
   }
@@ -275,4 +286,30 @@ pub proof fn cold_spots_are_nearest_themselves(report: Report, coldest: Surface)
 proof fn rounding_is_slight(a: F64, b: F64) {
   require -50.0 <= b <= 50.0, a.is_near(b, 1e-9)
   claim a < b + 0.2
+}
+
+// Whether these are for one wall in one weather, and `high` has at least the margin of `low`.
+pub spec fn is_raised(low: Report, high: Report) -> Bool {
+  differ_only_in_margin(low.field, high.field)
+    and low.field.weather.margin <= high.field.weather.margin
+}
+
+// Nobody is told that a cell is dry, or free of mold, for having been more careful.
+pub proof fn raising_the_margin_clears_no_mark(low: Report, high: Report, cell: Cell) {
+  require is_raised(low, high)
+  claim if low.damp.has(cell) { high.damp.has(cell) }
+  claim if low.moldy().has(cell) { high.moldy().has(cell) or high.damp.has(cell) }
+
+  prove every direction: Direction {
+    reading(high.field, cell, direction) <= reading(low.field, cell, direction)
+  } by {
+    margin_changes_no_edge(low.field, high.field, cell, direction)
+    more_margin_is_never_warmer(
+      low.field.weather,
+      high.field.weather.margin,
+      low.field.coldest_on_edge(cell, direction),
+    )
+  }
+
+  more_margin_is_never_warmer(low.field.weather, high.field.weather.margin, 0.0)
 }

@@ -4,7 +4,7 @@ import ./field { Field }
 import ./grid { Cell, Direction, cell_count, neighbor }
 import ./lining { Lining, Misfit, Side, is_lined }
 import ./pockets { counts_as }
-import ./report { Report, assess }
+import ./report { Report, assess, is_raised, raising_the_margin_clears_no_mark }
 import ./sheet { Sheet }
 
 // A lining that fits and settles. `sheet` is the drawing with it on, and `behind` is the lowest
@@ -143,4 +143,48 @@ pub fn answer(bare: Report, candidates: [Candidate], side: Side, goal: Goal) -> 
   }
 
   best
+}
+
+// `low` and `high` are the same linings, tried with a smaller margin and a larger one.
+pub proof fn raising_the_margin_names_no_thinner_lining(
+  bare: (Report, Report),
+  low: [Candidate],
+  high: [Candidate],
+  side: Side,
+  goal: Goal,
+) {
+  require is_raised(bare.0, bare.1), low.size == high.size
+  require every i in 0..high.size {
+    if high[i] is :lined(after) {
+      low[i] is :lined(before)
+        and before.lining == after.lining
+        and is_raised(before.report, after.report)
+    }
+  }
+
+  claim match (answer(bare.0, low, side, goal), answer(bare.1, high, side, goal)) {
+    (:needs_none, _) | (_, :out_of_reach) => true
+    (:thinnest(before), :thinnest(after)) => before.lining.thickness <= after.lining.thickness
+    else => false
+  }
+
+  safe_with_less_margin(bare.0, bare.1, goal)
+  prove every i in 0..high.size {
+    if high[i] is :lined(after) and low[i] is :lined(before) and is_safe(after.report, goal) {
+      is_safe(before.report, goal)
+    }
+  } by {
+    if high[i] is :lined(after) and low[i] is :lined(before) {
+      safe_with_less_margin(before.report, after.report, goal)
+    }
+  }
+}
+
+proof fn safe_with_less_margin(low: Report, high: Report, goal: Goal) {
+  require is_raised(low, high)
+  claim if is_safe(high, goal) { is_safe(low, goal) }
+
+  if low.damp.first() is some(cell) { raising_the_margin_clears_no_mark(low, high, cell) }
+  if low.moldy().first() is some(cell) { raising_the_margin_clears_no_mark(low, high, cell) }
+  prove if goal.is_met(high) { goal.is_met(low) }
 }

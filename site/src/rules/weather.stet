@@ -31,7 +31,15 @@ pub fn Weather.is_warmer_outdoors(self) -> Bool { @outdoor > @indoor }
 
 // Takes the margin off an indoor surface's temperature. No cell is ever colder than the coldest
 // air, so it stops there.
-pub fn Weather.lowered(self, surface: F64) -> F64 { max(surface - @margin, @coldest()) }
+pub fn Weather.lowered(self, surface: F64) -> F64 {
+  claim identical(result, max(surface - @margin, min(@indoor, @outdoor)))
+
+  // A margin never warms a surface, and one of 0 changes nothing.
+  claim if @coldest() <= surface <= @warmest() { @coldest() <= result <= surface }
+  claim if @coldest() <= surface <= @warmest() and @margin == 0.0 { result == surface }
+
+  max(surface - @margin, @coldest())
+}
 
 pub fn Weather.dew_point(self) -> F64 {
   claim if @humidity == 100 { result == @indoor }
@@ -67,4 +75,11 @@ pub fn Weather.highest_dry_humidity(self, surface: F64) -> Humidity? {
   }
 
   none
+}
+
+pub proof fn more_margin_is_never_warmer(weather: Weather, margin: Margin, surface: F64) {
+  require weather.margin <= margin, -50.0 <= surface <= 50.0
+  claim Weather { ..weather, margin }.lowered(surface) <= weather.lowered(surface)
+  claim identical(Weather { ..weather, margin }.dew_point(), weather.dew_point())
+  claim identical(Weather { ..weather, margin }.mold_point(), weather.mold_point())
 }
