@@ -215,12 +215,3 @@ pub proof fn margin_changes_no_reading(
   claim identical(a.on_edge(cell, direction), b.on_edge(cell, direction))
   claim identical(a.outflow(cell, direction), b.outflow(cell, direction))
 }
-
-pub proof fn margin_changes_no_edge(a: Field, b: Field, cell: Cell, direction: Direction) {
-  require differ_only_in_margin(a, b)
-  claim a.coldest_on_edge(cell, direction) == b.coldest_on_edge(cell, direction)
-
-  (start, end) = ends_of_edge(cell, direction)
-  margin_changes_no_reading(a, b, cell, direction, start)
-  margin_changes_no_reading(a, b, cell, direction, end)
-}

@@ -1,7 +1,7 @@
 // What a settled field says about the room's side of the wall. The page draws every result from a
 // Report, and there's no way to make one from a field that doesn't balance.
 import ./balance { Balance }
-import ./field { Field, differ_only_in_margin, is_between_airs, margin_changes_no_edge }
+import ./field { Field, differ_only_in_margin, is_between_airs }
 import ./grid { Cell, Direction, cell_count, neighbor, squared_distance }
 import ./sheet { keeps_out_the_cold }
 import ./weather { more_margin_is_never_warmer }
@@ -303,7 +303,6 @@ pub proof fn raising_the_margin_clears_no_mark(low: Report, high: Report, cell: 
   prove every direction: Direction {
     reading(high.field, cell, direction) <= reading(low.field, cell, direction)
   } by {
-    margin_changes_no_edge(low.field, high.field, cell, direction)
     more_margin_is_never_warmer(
       low.field.weather,
       high.field.weather.margin,

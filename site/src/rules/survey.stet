@@ -169,15 +169,6 @@ pub proof fn raising_the_margin_names_no_thinner_lining(
   }
 
   safe_with_less_margin(bare.0, bare.1, goal)
-  prove every i in 0..high.size {
-    if high[i] is :lined(after) and low[i] is :lined(before) and is_safe(after.report, goal) {
-      is_safe(before.report, goal)
-    }
-  } by {
-    if high[i] is :lined(after) and low[i] is :lined(before) {
-      safe_with_less_margin(before.report, after.report, goal)
-    }
-  }
 }
 
 proof fn safe_with_less_margin(low: Report, high: Report, goal: Goal) {
