@@ -51,7 +51,9 @@ fn expect_resistance(sheet: Sheet, weather: Weather, resistance: F64, film: F64 
   flux = (weather.indoor - weather.outdoor) / resistance
   expect report.balance.entering.is_near(flux.abs() * 1.2, 1e-6)
   expect report.surfaces.size == 60
-  expect report.surfaces.all(it => it.temperature.is_near(weather.indoor - flux * film, 1e-6))
+  coldest_air = min(weather.indoor, weather.outdoor)
+  by_hand = max(weather.indoor - flux * film - weather.margin, coldest_air)
+  expect report.surfaces.all(it => it.temperature.is_near(by_hand, 1e-6))
 }
 
 test "walls with timber, glazing and an air gap match their sums by hand" {
@@ -108,7 +110,14 @@ test "any layers match the sum of their resistances, in any weather" (
   set_time_limit(120s)
   film = film_by_hand(layers[layers.size - 1].0)
   resistance = 0.04 + resistance_by_hand(layers) + film
-  expect_resistance(layered(layers, is_upright), weather, resistance, film: film)
+  for margin in [0.0, weather.margin] {
+    expect_resistance(
+      layered(layers, is_upright),
+      Weather { ..weather, margin },
+      resistance,
+      film: film,
+    )
+  }
 }
 
 // Beyond its two flat walls, a square corner passes 0.559 times the conductivity for each degree
