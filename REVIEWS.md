@@ -38,3 +38,31 @@ Each of these follows from a rule or a limit in README.md. I saw each one, and i
 6. **Should a cavity that's crossed the long way be flagged?** Take 4 cm of brick, 20 cm of Air gap and 2 cm of plaster, and all 60 cells are damp at 8.9 °C. Put Timber across the gap in every sixth row, and there's no dew at 11.8 °C. How it works doesn't mention this.
 7. **Should an unsaved drawing be kept once it's replaced?** After Start over or Open, only Undo has it. A reload loses it, and so does one stroke on that junction in another tab. Start over gives no notice.
 8. **Should a slanting wall get a lining?** For the wall in bug 1, all twenty are "Doesn't fit. It reaches the picture's edge", though there's ample air on both sides.
+
+## 2027-01-09, a second look, of bf85268
+
+The code is the same as above, so those bugs and questions stand. The weather and the cells are given in the same way.
+
+I wrote a separate solver from README.md's rules and the code's formulas, and compared the built page with it in Chromium. That took 150 random drawings, each in its own weather and margin, and all twenty linings on 41 of them. The figures, damp marks, humidity limits, reasons for not fitting and four answers all agreed, but for one humidity limit that was a tie within rounding. This checks the page against its own rules, and not against a real wall. I also tried full, blocked, cleared and cut-short storage, Back after another tab's changes, decimal commas, dragging off the picture, the wheel, swipes and pinches, Undo's keys from several places, the versions' pages and sorting, and double clicks in the dialogs. Nothing panicked.
+
+### Bugs
+
+**1. After a failed save, Try again never works if another tab has saved since, and the work is lost.**
+
+- **Input:** open two tabs, and fill the site's storage. I did that with a key of junk, so it's rare in real use. In the first tab, paint on the Corner and save it as "Mine", and the page warns that it couldn't keep that. Remove the junk. In the second tab, save a version on the Window. Go back to the first, press Try again, and reload.
+- **Right answer:** "Mine" is kept, since there's room now and the other tab changed another junction. It is kept if the second tab saves nothing.
+- **What it did:** the warning stayed through three presses, with the second tab closed and nearly all the storage free. Deleting a version, as it advises, didn't help. A version that was saved afterward wasn't kept either, and the reload lost both. The same happens if the room is made by deleting versions in the second tab. If that tab paints on the Window, the Corner's drawing is lost in the same way. The page does warn throughout, but it offers no way to keep the work.
+
+**2. A double click on Cancel or Delete, in the question about deleting a version, paints on the drawing.**
+
+- **Input:** on the Corner, in a window of 2560 × 1300, pick Fill. Press the bin beside "As built", and double-click Cancel.
+- **Right answer:** nothing changes, as with one click. After Delete, only the version goes.
+- **What it did:** the room was filled with Insulation, and the results became "There's no indoor surface to check". With Box, the room gains one cell of Insulation, which is easy to miss, and the count goes from "24 of 70" to "24 of 71". The drawing is kept that way with no notice, though Undo takes it back. It's like the double click on Open above, but it needs a tall window, where a picture is behind the dialog. I also saw it at 1920 × 1080 and 1440 × 1300, and not at 1920 × 950 or 1280 × 720.
+
+### For the owner to decide
+
+1. **Should the warning about a vapor barrier outlast Try?** On the Corner, try "Inside 4 cm", close the linings, and save it. It's "Stops the dew", and neither the results nor the version speaks of a barrier, though the old plaster reads −1.6 °C. Insulation that's already on the drawing hides the warning in the list too. On Your own, paint Insulation in columns 38 to 42. The brick behind it is at −1.6 °C, but "Inside 2 cm" has 13.4 °C behind it and no warning, since only the present surface is read.
+2. **Should the graph's dashed line show the compared version's own cold spot?** It leaves out what a repair has buried. With "Patch in the corner" on the Corner, "As built" never goes below 8.9 °C while "Now" dips to 7.1, so the patch looks 1.7 °C colder. The verdict says that it "stays at 7.1 °C". At 50% with "Inside 10 cm", the line never reaches the dew band, though "As built" has 6 damp cells. Neither README.md nor How it works says how that line is drawn.
+3. **Should scrolling on a phone be able to change the weather?** At 390 × 800, a swipe up that began on the Humidity slider scrolled the page, and also set 17% in place of 55%. The Corner became "The wall stays dry", and the new weather was kept, with no Undo. The margin's slider does the like. So does a plain slider in Chromium, and the touches were emulated.
+4. **Should a pinch on the picture of materials paint?** A cell is about 6 pixels wide on a phone, so people will try to zoom. Spreading two fingers over the Corner's cold spot zoomed nothing, and painted a box of Insulation.
+5. **Should air that's painted into the wall get a notice when it isn't sealed room air?** On Your own, erase columns 26 and 27 with Room air, from edge to edge. That cavity is heated, so it's 6.0 °C with 60 damp cells, where Air gap gives 13.0 °C and none. Outdoor air that's shut in the brick, from (35, 28) to (35, 31), stays at −5 °C and takes the coldest surface from 11.7 to 3.6 °C. Both read too cold, so they could lead him to buy a lining that he doesn't need.
