@@ -1,5 +1,6 @@
 // Steps and questions that the page's tests share.
 import test_tabs { BrowserTab, css, open_tab, wait }
+import ./rules/sheet { Sheet }
 
 // This is 36 cm of brick, in columns 20 to 37. With its films it resists 0.7575 m²·K/W, so its
 // surface is 0.33 of the way from the room's temperature to the outdoor one.
@@ -7,6 +8,11 @@ pub fn open_plain_wall() -> BrowserTab {
   tab = open_tab("/")
   tab.click("Your own")
   tab
+}
+
+// Puts a drawing on Your own, as another tab's painting would.
+pub fn draw(tab: BrowserTab, sheet: Sheet) {
+  tab.store(:local, "drawings", `{"sheets":[["own","` + sheet.text() + `"]]}`)
 }
 
 pub fn enter(tab: BrowserTab, field: Str, text: Str) {

@@ -16,6 +16,15 @@ pub fn brick_wall() -> Sheet {
   Sheet.filled(:room).plus(:outdoors, columns: (0, 9)).plus(:brick, columns: (10, 21))
 }
 
+// The wall is where `across` times the column plus `down` times the row is from `first` to `last`.
+pub fn slanting_wall(across: Int, down: Int, first: Int, last: Int) -> Sheet {
+  height = List.filled_by(cell_count, cell => across * column_of(cell) + down * row_of(cell))
+  var sheet = Sheet.filled(:brick)
+  sheet.paint_cells(cells_where(cell => height[cell] < first), :outdoors)
+  sheet.paint_cells(cells_where(cell => height[cell] > last), :room)
+  sheet
+}
+
 pub fn report_on(sheet: Sheet, weather: Weather) -> Report {
   assess(Field(sheet, weather, solve(sheet))).report() else panic("it didn't settle")
 }

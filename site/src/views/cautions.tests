@@ -1,0 +1,36 @@
+// The warnings that a drawing can read too warm.
+import test_tabs { BrowserTab, css }
+import ../rules/helpers { slanting_wall }
+import ../steps { answers, draw, figures, find_linings, open_plain_wall, set_margin }
+
+with test_tabs
+
+const slanting = "A slanting wall can read too warm. Draw it upright, or set a safety margin."
+
+// These are beside the headline, wherever the window's width has put that.
+fn warnings(tab: BrowserTab) -> List<Text> {
+  tab.texts(css(".findings .caution, .nearby .caution"))
+}
+
+fn flags(tab: BrowserTab) -> List<Text> { tab.texts(css(".versions .badge.warning")) }
+
+test "brick at 45° is warned of by the headline, with the linings and in its version's row" {
+  set_time_limit(120s)
+  tab = open_plain_wall()
+  tab.resize(each(390, 1280), 844)
+  tab.click("Save version")
+  draw(tab, slanting_wall(1, 1, 43, 59))
+  expect figures(tab)[0] == "10.9 °C" and figures(tab)[4] == "67.9 W/m"
+  expect warnings(tab) == [slanting] and tab.is_visible("No dew, but mold may grow")
+  find_linings(tab)
+  expect answers(tab)[0] == "It needs no lining."
+  expect tab.texts(css(".linings .caution")) == [slanting]
+
+  set_margin(tab, "1.5")
+  expect figures(tab)[0] == "9.4 °C" and figures(tab)[2] == "38 of 60"
+  expect warnings(tab) == [slanting]
+
+  for step in ["Save version", "Start over"] { tab.click(step) }
+  expect tab.count(css(".caution")) == 0 and flags(tab) == ["Slanting wall"]
+  expect tab.has_text(css(".versions tbody tr", showing: "Version 2"), "Slanting wall")
+}
