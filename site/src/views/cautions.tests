@@ -34,3 +34,20 @@ test "brick at 45° is warned of by the headline, with the linings and in its ve
   expect tab.count(css(".caution")) == 0 and flags(tab) == ["Slanting wall"]
   expect tab.has_text(css(".versions tbody tr", showing: "Version 2"), "Slanting wall")
 }
+
+// By hand, 24 cm of brick is at 9.6 °C whichever way it runs, which is under the dew point.
+test "a wall that's damp all over is marked all over or warned of, at any slope from 1 in 5" {
+  set_time_limit(120s)
+  tab = open_plain_wall()
+  across = each(-5, -2, 0, 1, 3)
+  for down in [-5, -1, 0, 2, 3] {
+    if across == 0 and down == 0 { continue }
+    depth = (12.0 * F64(across * across + down * down).sqrt()).round().to_int_clamped()
+    first = 30 * (across + down) - depth / 2
+    draw(tab, slanting_wall(across, down, first, first + depth - 1))
+    (damp, all) = figures(tab)[2].cut_text(" of ")
+    is_upright = across == 0 or down == 0
+    expect all == damp or warnings(tab).has(slanting)
+    if is_upright { expect not warnings(tab).has(slanting) }
+  }
+}
