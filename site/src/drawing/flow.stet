@@ -2,8 +2,8 @@
 // where most of it escapes.
 import ../rules/field { Field }
 import ../rules/grid { Cell, cell_at, side }
+import ../rules/walks { Face }
 import ./shapes { Point }
-import ./walks { Face }
 
 const most_lines = 40.0
 const step_length = 0.4

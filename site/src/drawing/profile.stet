@@ -1,8 +1,8 @@
 // The indoor surface, unrolled into a graph of its temperature.
 import ../rules/grid { Cell }
 import ../rules/report { Report }
+import ../rules/walks
 import ./shapes { Point }
-import ./walks
 
 // `cells` has one for each face, from left to right. `now` and `before` have a line for each
 // stretch. A point's y is minus its temperature, since SVG counts downward.

@@ -1,6 +1,6 @@
-import ../rules/grid { Block, cell_at, distance }
-import ../rules/junctions { Junction }
-import ../rules/materials { Material }
+import ./grid { Block, cell_at, distance }
+import ./junctions { Junction }
+import ./materials { Material }
 
 test "a corner is one stretch, from the bottom of the sheet to its right" {
   [stretch] = stretches(Junction.corner.as_built()) else panic("it isn't one stretch")

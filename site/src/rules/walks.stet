@@ -1,6 +1,6 @@
 // The indoor surface in order, as a hand that's run along it would meet it.
-import ../rules/grid { Cell, Direction, cell_count, neighbor }
-import ../rules/sheet { Sheet }
+import ./grid { Cell, Direction, cell_count, neighbor }
+import ./sheet { Sheet }
 
 // An edge of a solid cell that has the room's air against it.
 pub data Face { cell: Cell, toward: Direction }
