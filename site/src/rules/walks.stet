@@ -5,6 +5,9 @@ import ./sheet { Sheet }
 // An edge of a solid cell that has the room's air against it.
 pub data Face { cell: Cell, toward: Direction }
 
+// `at` counts the faces that the walk has passed.
+pub data Turn { at: Size, is_left: Bool }
+
 // Returns each unbroken stretch of the indoor surface. Every face is in just one.
 pub fn stretches(sheet: Sheet) -> List<List<Face>> {
   faces = all_faces(sheet)
@@ -21,6 +24,18 @@ pub fn stretches(sheet: Sheet) -> List<List<Face>> {
     }
 
     if not stretch.is_empty() { found.push(stretch) }
+  }
+
+  found
+}
+
+// A loop is walked twice, so that it doesn't matter where the walk began.
+pub fn turns(sheet: Sheet, stretch: [Face]) -> List<Turn> {
+  is_loop = stretch.last() is some(last) and next_face(sheet, last) == stretch[0]
+  var found = List<Turn>()
+  for at in 1..if is_loop { 2 * stretch.size } else { stretch.size } {
+    (from, to) = (stretch[(at - 1) % stretch.size].toward, stretch[at % stretch.size].toward)
+    if to != from { found.push(Turn { at, is_left: to == turned(from, -1) }) }
   }
 
   found

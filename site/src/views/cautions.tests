@@ -12,7 +12,7 @@ fn warnings(tab: BrowserTab) -> List<Text> {
   tab.texts(css(".findings .caution, .nearby .caution"))
 }
 
-fn flags(tab: BrowserTab) -> List<Text> { tab.texts(css(".versions .badge.warning")) }
+fn flags(tab: BrowserTab) -> List<Text> { tab.texts(css(".versions .name .badge.warning")) }
 
 test "brick at 45° is warned of by the headline, with the linings and in its version's row" {
   set_time_limit(120s)

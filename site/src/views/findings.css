@@ -33,6 +33,6 @@ dl, dd { margin: 0 }
 .books .status { font-weight: 600; color: var(--foreground) }
 
 @media (max-width: 40rem) {
-  .findings :is(.headline, .alert.warning) { display: none }
+  .findings :is(.headline, .alert.warning), .findings :global(.caution) { display: none }
   .findings :global(.note-line) { margin-top: 0 }
 }

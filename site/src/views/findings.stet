@@ -2,6 +2,8 @@
 import icons { Icon }
 import ../rules/balance { Balance, tolerance }
 import ../rules/report { Flaw, Outcome, Report, Surface }
+import ../state/results
+import ./cautions { Warnings }
 import ./margin_note { MarginNote }
 import ./units { degrees, watts }
 
@@ -10,6 +12,7 @@ pub view Findings(outcome: Outcome) {
     match outcome {
       :settled(report) => {
         <Summary report={report}/>
+        <Warnings cautions={results.cautions}/>
         <MarginNote subject="These results" coldest={report.coldest()?.temperature}/>
         if report.coldest() is some(coldest) {
           <Figures report={report} coldest={coldest}/>

@@ -3,6 +3,7 @@ import icons { Icon }
 import widgets/dialog
 import widgets/shortcuts
 import ../rules/balance { tolerance }
+import ../rules/cautions { longest_step, slant_turns }
 import ../rules/grid
 import ../rules/lining { thickest }
 import ../rules/weather { mold_humidity }
@@ -23,6 +24,8 @@ pub view Help() {
           <button class="end" on.click={@is_open = false}>"Close"</button>
         </header>
         <Method/>
+        <h3>"When it can read too warm"</h3>
+        <CautionRules/>
         <h3>"Find a lining"</h3>
         <LiningRules/>
         <h3>"Keys"</h3>
@@ -79,6 +82,16 @@ view Method() {
     "Leaks, rising damp, drafts, sunshine, and the extra chill where a corner meets a ceiling. "
     "Moisture inside the wall is left out too, and indoor insulation can make that worse, "
     "so ask a builder before you line a wall."
+  </p>
+}
+
+view CautionRules() {
+  <p>
+    <strong>"A slanting wall. "</strong>
+    "Cells turn a slant into steps, and brick at 45° reads over 1 °C too warm. Draw it upright, or set a safety margin. "
+    "You're warned if the indoor surface makes {slant_turns} or more turns in a row, left and right alternately, "
+    "with at most {centimeters(longest_step)} between each and the next. Real steps get that warning too. "
+    "It misses a slant that's shorter, gentler than 1 in {longest_step}, drawn in larger steps, or only outdoors or within the wall."
   </p>
 }
 

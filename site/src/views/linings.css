@@ -1,7 +1,7 @@
 .linings { grid-column: 1 / -1; display: grid; grid-template-columns: minmax(0, 1fr); outline: none }
 header { display: flex; flex-wrap: wrap; align-items: center; justify-content: space-between; gap: 0.5rem 1.5rem }
 h2 { font-size: 1.375rem }
-.alert, .answers { margin-top: 0.75rem }
+.alert, .answers, .linings :global(.caution) { margin-top: 0.75rem }
 
 .answers { display: grid; grid-template-columns: 1fr 1fr; gap: 1rem }
 .answers > div { padding: 0.75rem 0.875rem; border: 1px solid var(--border); border-radius: 8px }

@@ -3,7 +3,9 @@ import icons { Icon }
 import ../rules/lining { Side }
 import ../rules/survey { Answer, Goal, answer }
 import ../state/finder { Obstacle }
+import ../state/results
 import ../state/wall
+import ./cautions { Warnings }
 import ./findings { advice }
 import ./lining_parts { BarrierWarning, TryButton }
 import ./lining_table { LiningTable }
@@ -34,6 +36,7 @@ pub view Linings() {
         if finder.obstacle is some(obstacle) {
           <p class="alert warning">"No lining can be tried. {explain(obstacle)}"</p>
         } else {
+          <Warnings cautions={results.cautions}/>
           <Answers/>
         }
       }

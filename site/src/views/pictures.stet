@@ -6,6 +6,7 @@ import ../state/hand
 import ../state/results
 import ../state/versions
 import ../state/wall
+import ./cautions { Warnings }
 import ./findings { Summary }
 import ./margin_note { MarginNote }
 import ./marks
@@ -29,6 +30,7 @@ pub view Pictures() {
     if results.settled is some(report) {
       <div class="nearby">
         <Summary report={report}/>
+        <Warnings cautions={results.cautions}/>
         <MarginNote subject="These results" coldest={report.coldest()?.temperature}/>
       </div>
     }

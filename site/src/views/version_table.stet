@@ -10,6 +10,7 @@ import ../rules/report { Flaw, Report }
 import ../rules/shelf { Version }
 import ../state/versions
 import ../state/wall
+import ./cautions { Flags }
 import ./margin_note { MarginNote }
 import ./marks
 import ./textures
@@ -84,6 +85,9 @@ view Entry(row: Row, field: Str) {
       <Thumbnail version={version} report={versions.reports[row.position]}/>
       <strong>{row.name}</strong>
       if version.sheet == wall.sheet { <span class="badge">"Showing"</span> }
+      if versions.reports[row.position] is some(report) and report.flaw() is none {
+        <Flags cautions={versions.cautions[row.position]}/>
+      }
     </span>
     "coldest" => if row.coldest is some(coldest) { {degrees(coldest)} }
     "damp" => if row.damp is some(count) { "{count}" }

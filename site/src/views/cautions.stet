@@ -1,0 +1,20 @@
+// Warns that a drawing can read too warm.
+import ../rules/cautions { Caution }
+
+table warning(caution: Caution) -> Str {
+  :slants => "A slanting wall can read too warm. Draw it upright, or set a safety margin."
+}
+
+table title(caution: Caution) -> Str { :slants => "Slanting wall" }
+
+pub view Warnings(cautions: [Caution]) {
+  for caution in cautions {
+    <p class="caution alert warning" role="status">{warning(caution)}</p>
+  }
+}
+
+pub view Flags(cautions: [Caution]) {
+  for caution in cautions {
+    <span class="badge warning" data-tip={warning(caution)}>{title(caution)}</span>
+  }
+}
