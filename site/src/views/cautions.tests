@@ -1,11 +1,12 @@
 // The warnings that a drawing can read too warm.
-import test_tabs { BrowserTab, css }
+import test_tabs { BrowserTab, css, open_tab }
 import ../rules/helpers { slanting_wall }
-import ../steps { answers, draw, figures, find_linings, open_plain_wall, set_margin }
+import ../steps { answers, draw, figures, find_linings, open_plain_wall, paint, set_margin }
 
 with test_tabs
 
 const slanting = "A slanting wall can read too warm. Draw it upright, or set a safety margin."
+const along_edge = "Wall lies along the picture's edge. No heat gets out there, so it can read too warm. Leave air along it."
 
 // These are beside the headline, wherever the window's width has put that.
 fn warnings(tab: BrowserTab) -> List<Text> {
@@ -50,4 +51,21 @@ test "a wall that's damp all over is marked all over or warned of, at any slope 
     expect all == damp or warnings(tab).has(slanting)
     if is_upright { expect not warnings(tab).has(slanting) }
   }
+}
+
+test "concrete that's painted to the edge is warned of, and a cell in from it isn't" {
+  set_time_limit(120s)
+  tab = open_tab("/")
+  tab.resize(each(390, 1280), 844)
+  paint(tab, "Concrete", (1, 1), (59, 8))
+  paint(tab, "Concrete", (1, 1), (8, 50))
+  expect figures(tab)[0] == "7.7 °C" and figures(tab)[2] == "14 of 70" and warnings(tab) == []
+
+  paint(tab, "Concrete", (0, 0), (59, 8))
+  paint(tab, "Concrete", (0, 0), (8, 50))
+  expect figures(tab)[0] == "12.4 °C" and warnings(tab) == [along_edge]
+  find_linings(tab)
+  expect tab.texts(css(".linings .caution")) == [along_edge]
+  tab.click("Save version")
+  expect flags(tab) == ["Along the edge"]
 }
