@@ -1,6 +1,7 @@
 // The warnings that a drawing can read too warm.
 import test_tabs { BrowserTab, css, open_tab }
-import ../rules/helpers { slanting_wall }
+import ../rules/helpers { Mirror, brick_wall, mirrored, slanting_wall }
+import ../rules/materials { Material }
 import ../steps { answers, draw, figures, find_linings, open_plain_wall, paint, set_margin }
 
 with test_tabs
@@ -68,4 +69,21 @@ test "concrete that's painted to the edge is warned of, and a cell in from it is
   expect tab.texts(css(".linings .caution")) == [along_edge]
   tab.click("Save version")
   expect flags(tab) == ["Along the edge"]
+}
+
+// A cell of outdoor air along the edge lets the heat out, as the real outdoors would.
+test "a layer that's run out to any edge changes no figure without a warning" {
+  set_time_limit(120s)
+  tab = open_plain_wall()
+  material = each(Material.concrete, Material.steel, Material.glazing, Material.gap)
+  var aired = brick_wall().plus(material, columns: (1, 9), rows: (5, 55))
+  var shut = aired.plus(material, columns: (0, 0), rows: (5, 55))
+  for mirror in [Mirror.left_to_right, :diagonal, :top_to_bottom, :diagonal] {
+    (aired, shut) = (mirrored(aired, mirror), mirrored(shut, mirror))
+    draw(tab, aired)
+    honest = figures(tab)
+    expect warnings(tab) == []
+    draw(tab, shut)
+    expect figures(tab) == honest or warnings(tab) == [along_edge]
+  }
 }
