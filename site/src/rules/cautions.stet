@@ -1,17 +1,27 @@
 // What in a drawing can make a whole wall read warmer than it is. None of this changes a figure.
+import ./grid { Cell, Direction, Line, cell_at, side }
 import ./pockets { as_counted }
 import ./sheet { Sheet }
 import ./walks { Turn }
 
-pub type Caution = slants
+pub type Caution = slants | lies_along_edge
 
 // Cells can't tell a slant from steps, so it takes this many turns, at most this many cells apart.
 pub const slant_turns = 6
 pub const longest_step = 5
 
+// A wall that just crosses the picture's edge is taken to be at most this many cells thick.
+pub const thickest_wall = 40
+
 pub fn cautions_for(drawing: Sheet) -> List<Caution> {
+  // It's given just when a side has more than 80 cm in a row that's neither of the two airs.
+  claim result.has(:lies_along_edge) == any edge: Direction {
+    any last in 40..side { is_wall_up_to(drawing, edge, last) }
+  }
+
   Caution.all.filter(caution => match caution {
     :slants => slants(as_counted(drawing))
+    :lies_along_edge => Direction.all.any(edge => has_long_wall(drawing, edge))
   })
 }
 
@@ -45,4 +55,35 @@ fn has_zigzag(turns: [Turn]) -> Bool {
   }
 
   false
+}
+
+// Whether 41 cells are wall, along this side of the picture and ending at `last`.
+spec fn is_wall_up_to(sheet: Sheet, edge: Direction, last: Line) -> Bool {
+  last >= 40
+    and every i in last - 40..=last { sheet.at(on_edge(edge, i)) is not (:room | :outdoors) }
+}
+
+fn has_long_wall(sheet: Sheet, edge: Direction) -> Bool {
+  claim result == any last in 40..side { is_wall_up_to(sheet, edge, last) }
+
+  var run = 0
+  for i in 0..side {
+    invariant 0 <= run <= min(i, 40) and (run == i or sheet.at(on_edge(edge, i - run - 1)).is_air())
+    invariant every j in i - run..i { sheet.at(on_edge(edge, j)).is_solid() }
+    invariant every last in 40..i { not is_wall_up_to(sheet, edge, last) }
+
+    run = if sheet.at(on_edge(edge, i)).is_solid() { run + 1 } else { 0 }
+    if run > thickest_wall { return true }
+  }
+
+  false
+}
+
+fn on_edge(edge: Direction, along: Line) -> Cell {
+  match edge {
+    :up => cell_at(along, 0)
+    :right => cell_at(side - 1, along)
+    :down => cell_at(along, side - 1)
+    :left => cell_at(0, along)
+  }
 }

@@ -1,6 +1,8 @@
+import ./grid { Line }
 import ./helpers { Mirror, mirrored }
 import ./junctions { Junction }
 import ./lining
+import ./materials { Material }
 
 // Paints a column down to the picture's edge from each row in turn, going right from column 38.
 fn stepped(rows: [Int]) -> Sheet {
@@ -69,6 +71,24 @@ test "a surface slants just when a count of its turns says so, whichever way it 
 
   for mirror in mirrors[..min(mirrors.size, 3)] { sheet = mirrored(sheet, mirror) }
   expect cautions_for(sheet).has(:slants) == (trail.contains("LRLRLR") or trail.contains("RLRLRL"))
+}
+
+test "wall lies along the edge from 82 cm, but not round the picture's corner" {
+  corner = Junction.corner.as_built()
+  expect cautions_for(corner.plus(:concrete, columns: (9, 49), rows: (0, 8))) == [:lies_along_edge]
+  expect cautions_for(corner.plus(:concrete, columns: (9, 48), rows: (0, 8))) == []
+  expect cautions_for(corner.plus(:concrete, columns: (0, 39), rows: (0, 39))) == []
+  expect cautions_for(Junction.own.as_built().plus(:brick, columns: (10, 49))) == []
+}
+
+test "any material but the two airs counts, on any side" (material: Material, ends: (Line, Line)) {
+  (first, last) = (min(ends.0, ends.1), max(ends.0, ends.1))
+  var sheet = Sheet.filled(:outdoors).plus(material, columns: (first, last), rows: (0, 3))
+  for mirror in [Mirror.top_to_bottom, :diagonal, :left_to_right, :diagonal] {
+    sheet = mirrored(sheet, mirror)
+    expect cautions_for(sheet).has(:lies_along_edge)
+      == (material is not (:room | :outdoors) and 2 * (last - first + 1) > 80)
+  }
 }
 
 test "no example is warned of, and nor is any lining that fits one" {

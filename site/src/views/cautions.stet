@@ -2,10 +2,14 @@
 import ../rules/cautions { Caution }
 
 table warning(caution: Caution) -> Str {
-  :slants => "A slanting wall can read too warm. Draw it upright, or set a safety margin."
+  :slants          => "A slanting wall can read too warm. Draw it upright, or set a safety margin."
+  :lies_along_edge => "Wall lies along the picture's edge. No heat gets out there, so it can read too warm. Leave air along it."
 }
 
-table title(caution: Caution) -> Str { :slants => "Slanting wall" }
+table title(caution: Caution) -> Str {
+  :slants          => "Slanting wall"
+  :lies_along_edge => "Along the edge"
+}
 
 pub view Warnings(cautions: [Caution]) {
   for caution in cautions {

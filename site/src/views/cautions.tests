@@ -87,3 +87,33 @@ test "a layer that's run out to any edge changes no figure without a warning" {
     expect figures(tab) == honest or warnings(tab) == [along_edge]
   }
 }
+
+test "both warnings can show at once, but neither does for a wall with a hole" {
+  set_time_limit(120s)
+  tab = open_plain_wall()
+  tab.resize(each(390, 1280), 844)
+  both = slanting_wall(1, 1, 43, 59).plus(:brick, columns: (1, 42), rows: (0, 0))
+  draw(tab, both)
+  tab.click("Save version")
+  find_linings(tab)
+  expect warnings(tab) == [slanting, along_edge]
+  expect tab.texts(css(".linings .caution")) == [slanting, along_edge]
+  expect not tab.overflows_horizontally(css("html, .versions .name"))
+
+  draw(tab, both.plus(:room, rows: (30, 30)))
+  tab.click("Save version")
+  expect tab.count(css(".caution")) == 0 and flags(tab) == ["Slanting wall", "Along the edge"]
+}
+
+test "How it works gives both rules, and what they miss" {
+  tab = open_tab("/")
+  tab.click("How it works")
+  for words in [
+    "6 or more turns in a row, left and right alternately, with at most 10 cm between",
+    "It misses a slant that's shorter, gentler than 1 in 5",
+    "more than 80 cm in a row that's neither Room air nor Outdoor air",
+    "It misses a shorter piece",
+  ] {
+    expect tab.has_text(css(".help"), words)
+  }
+}

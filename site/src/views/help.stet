@@ -3,7 +3,7 @@ import icons { Icon }
 import widgets/dialog
 import widgets/shortcuts
 import ../rules/balance { tolerance }
-import ../rules/cautions { longest_step, slant_turns }
+import ../rules/cautions { longest_step, slant_turns, thickest_wall }
 import ../rules/grid
 import ../rules/lining { thickest }
 import ../rules/weather { mold_humidity }
@@ -42,7 +42,7 @@ view Method() {
   <p>
     "The picture is a slice {centimeters(grid.side)} square, in cells of {centimeters(1)}. "
     "The page finds the temperatures that the wall would reach if this weather held for days. "
-    "No heat crosses the picture's edge, so run each wall right up to it. "
+    "No heat crosses the picture's edge, so run each wall's ends right up to it, and leave air along its faces. "
     "W/m means watts for each meter that the junction runs, at right angles to the slice."
   </p>
   <p>
@@ -92,6 +92,12 @@ view CautionRules() {
     "You're warned if the indoor surface makes {slant_turns} or more turns in a row, left and right alternately, "
     "with at most {centimeters(longest_step)} between each and the next. Real steps get that warning too. "
     "It misses a slant that's shorter, gentler than 1 in {longest_step}, drawn in larger steps, or only outdoors or within the wall."
+  </p>
+  <p>
+    <strong>"Wall along the edge. "</strong>
+    "No heat gets out at the picture's edge, so a wall that lies along it can read too warm. Leave air along it. "
+    "You're warned if one side of the picture has more than {centimeters(thickest_wall)} in a row that's neither Room air nor Outdoor air. "
+    "It misses a shorter piece, even one that goes on round the picture's corner or after a speck of air."
   </p>
 }
 

@@ -83,11 +83,13 @@ view Entry(row: Row, field: Str) {
   match field {
     "name" => <span class="name">
       <Thumbnail version={version} report={versions.reports[row.position]}/>
-      <strong>{row.name}</strong>
-      if version.sheet == wall.sheet { <span class="badge">"Showing"</span> }
-      if versions.reports[row.position] is some(report) and report.flaw() is none {
-        <Flags cautions={versions.cautions[row.position]}/>
-      }
+      <span class="words">
+        <strong>{row.name}</strong>
+        if version.sheet == wall.sheet { <span class="badge">"Showing"</span> }
+        if versions.reports[row.position] is some(report) and report.flaw() is none {
+          <Flags cautions={versions.cautions[row.position]}/>
+        }
+      </span>
     </span>
     "coldest" => if row.coldest is some(coldest) { {degrees(coldest)} }
     "damp" => if row.damp is some(count) { "{count}" }
