@@ -3,9 +3,9 @@ import icons { Icon }
 import ../rules/balance { Balance, tolerance }
 import ../rules/report { Flaw, Outcome, Report, Surface }
 import ../state/results
-import ./cautions { Warnings }
 import ./margin_note { MarginNote }
 import ./units { degrees, watts }
+import ./warnings { Warnings }
 
 pub view Findings(outcome: Outcome) {
   <section class="findings" aria-label="Results">

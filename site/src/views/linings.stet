@@ -5,12 +5,12 @@ import ../rules/survey { Answer, Goal, answer }
 import ../state/finder { Obstacle }
 import ../state/results
 import ../state/wall
-import ./cautions { Warnings }
 import ./findings { advice }
 import ./lining_parts { BarrierWarning, TryButton }
 import ./lining_table { LiningTable }
 import ./margin_note { MarginNote }
 import ./units { centimeters, degrees }
+import ./warnings { Warnings }
 
 pub view Linings() {
   <section id="linings" class="linings" aria-labelledby="linings-title" tabindex="-1">

@@ -1,12 +1,12 @@
 // The wall is drawn twice: as it's built, and by its temperature.
 import ../drawing/flow { follow_heat }
+import ../rules/cautions { Caution }
 import ../rules/grid { Cell, Line, cell_at, side }
 import ../state/climate
 import ../state/hand
 import ../state/results
 import ../state/versions
 import ../state/wall
-import ./cautions { Warnings }
 import ./findings { Summary }
 import ./margin_note { MarginNote }
 import ./marks
@@ -14,8 +14,13 @@ import ./probe { Probe }
 import ./sealed_air
 import ./textures
 import ./thermal
+import ./warnings { Warnings }
 
 live flow = results.settled.map(report => follow_heat(report.field))
+
+// On a phone the warnings are above the second picture. They're held as they were during a drag on
+// that one, or they'd push it out from under the pointer.
+var held: List<Caution>? = none
 
 pub view Pictures() {
   <div class="pictures">
@@ -30,7 +35,7 @@ pub view Pictures() {
     if results.settled is some(report) {
       <div class="nearby">
         <Summary report={report}/>
-        <Warnings cautions={results.cautions}/>
+        <Warnings cautions={@held else results.cautions}/>
         <MarginNote subject="These results" coldest={report.coldest()?.temperature}/>
       </div>
     }
@@ -46,10 +51,17 @@ pub view Pictures() {
   </div>
 }
 
+task release_warnings {
+  run while @held is not none and wall.stroke is none
+
+  @held = none
+}
+
 // A finger paints only where `is_for_fingers` is true, so that a phone has somewhere to scroll by.
 view Picture(id: HtmlName, label: Str, is_for_fingers: Bool = false, children: view()) {
   fn press(event: PointerEvent) {
     if event.button == 0 and (is_for_fingers or not event.touch) {
+      if not is_for_fingers { @held = results.cautions }
       hand.press(:pointer(event.id), cell_under(event))
     } else {
       hand.point_at(:pointer(event.id), cell_under(event))

@@ -10,12 +10,12 @@ import ../rules/report { Flaw, Report }
 import ../rules/shelf { Version }
 import ../state/versions
 import ../state/wall
-import ./cautions { Flags }
 import ./margin_note { MarginNote }
 import ./marks
 import ./textures
 import ./units { degrees, watts }
 import ./verdicts
+import ./warnings { Flags }
 
 // A version that isn't settled has none of the figures.
 data Row {

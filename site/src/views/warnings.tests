@@ -2,7 +2,7 @@
 import test_tabs { BrowserTab, css, open_tab }
 import ../rules/helpers { Mirror, brick_wall, mirrored, slanting_wall }
 import ../rules/materials { Material }
-import ../steps { answers, draw, figures, find_linings, open_plain_wall, paint, set_margin }
+import ../steps { answers, draw, figures, find_linings, hold, open_plain_wall, paint, set_margin }
 
 with test_tabs
 
@@ -103,6 +103,24 @@ test "both warnings can show at once, but neither does for a wall with a hole" {
   draw(tab, both.plus(:room, rows: (30, 30)))
   tab.click("Save version")
   expect tab.count(css(".caution")) == 0 and flags(tab) == ["Slanting wall", "Along the edge"]
+}
+
+test "a warning follows a drag, unless it would push the picture out from under that" {
+  set_time_limit(120s)
+  tab = open_plain_wall()
+  tab.resize(500, 1500)
+  hold(tab, (0, 5), (19, 55))
+  expect warnings(tab) == [along_edge]
+  tab.press("escape")
+  tab.pointer_up()
+
+  before = tab.bounding_box(css("#thermal"))
+  tab.point_at(css("#thermal"), 0.5, 5.5)
+  tab.pointer_down()
+  tab.point_at(css("#thermal"), 19.5, 55.5)
+  expect tab.bounding_box(css("#thermal")) == before
+  tab.pointer_up()
+  expect warnings(tab) == [along_edge]
 }
 
 test "How it works gives both rules, and what they miss" {
