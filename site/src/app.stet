@@ -5,6 +5,7 @@ import widgets/tabs
 import widgets/toasts
 import widgets/tooltips
 import ./rules/junctions { Junction }
+import ./state/hand
 import ./state/results
 import ./state/solving { DirectSolver, Solver }
 import ./state/wall
@@ -26,7 +27,11 @@ with Solver = DirectSolver {}
 view Page() {
   var listener = shortcuts.Listener()
 
-  <main on.keydown={if @listener.press(event, commands.all) is some(order) { commands.run(order) }}>
+  <main
+    on.keydown={if @listener.press(event, commands.all) is some(order) { commands.run(order) }}
+    on.pointerdown={hand.notice_press(event)}
+    on.pointerup={hand.notice_release(event)}
+  >
     <textures.Patterns/>
     <header class="masthead">
       <hgroup>

@@ -1,7 +1,7 @@
 // Only a press that's aimed at a picture paints on it.
 import random
 import test_tabs { BoundingBox, BrowserTab, css, open_tab, wait }
-import ../steps { figures, paint, shape_of }
+import ../steps { figures, find_linings, paint, shape_of }
 
 with test_tabs
 
@@ -83,6 +83,43 @@ test "a double click on Cancel or Delete leaves the drawing as it was" {
   }
 }
 
+test "a double click beside How it works doesn't paint, nor does a press that Try's scroll overtakes" {
+  set_time_limit(120s)
+  tab = open_window(1000, 500)
+  tab.click("Air gap")
+  tab.click("How it works")
+  for _ in 0..2 { press_at(tab, :mouse, (60.0, 400.0)) }
+  expect not has_dialog(tab) and is_on(tab, ".picture", (60.0, 400.0))
+
+  tab.set_frame_rate(60)
+  find_linings(tab)
+  button = "Try inside 4 cm, against dew"
+  tab.scroll_by(css("main"), 0.0, tab.bounding_box(button).y - 350.0)
+  spot = middle_of(tab.bounding_box(button))
+  next = (spot.0 - each(0.0, 100.0), spot.1)
+  press_at(tab, :mouse, spot)
+  wait(600ms)
+  expect is_on(tab, ".picture", next)
+  press_at(tab, :mouse, next)
+  expect figures(tab)[2] == "0 of 66" and shape_of(tab, "gap") == ""
+  wait(1s)
+  press_at(tab, :mouse, next)
+  expect shape_of(tab, "gap") != ""
+}
+
+test "presses that are aimed at a picture all paint, however quick" {
+  set_time_limit(120s)
+  pointer = each(Pointer.all)
+  tab = open_window(390, 844)
+  picture = tab.bounding_box(css("#built"))
+  press_at(tab, pointer, middle_of(tab.bounding_box("Air gap")))
+  for column in [3.5, 4.5, 5.5] {
+    press_at(tab, pointer, (picture.x + picture.width * column / 60.0, picture.y + 1.0))
+  }
+
+  expect shape_of(tab, "gap") == "M3 0H6v1H3z"
+}
+
 // Presses three times, at uneven speed and with an unsteady hand. Returns whether a picture came
 // under the pointer.
 fn hammer(tab: BrowserTab, pointer: Pointer, spot: (F64, F64), edit rng: random.Rng) -> Bool {
@@ -104,7 +141,7 @@ fn hammer(tab: BrowserTab, pointer: Pointer, spot: (F64, F64), edit rng: random.
 // No example has an Air gap, so any that's in the drawing has been painted.
 test "no second or third press on any button paints, however the page has moved under it" {
   set_time_limit(240s)
-  (width, height, pointer) = each((390, 844, Pointer.finger), (1920, 1300, Pointer.mouse))
+  (width, height, pointer) = each((390, 844, Pointer.finger), (600, 1300, Pointer.mouse))
   tab = open_window(width, height)
   tab.click("Air gap")
   buttons = css("button:not(.materials *, th *, .toast *)")

@@ -1,8 +1,10 @@
 // What the answers and the list of linings both have.
+import page
 import widgets/toasts
 import ../rules/lining { Lining }
 import ../rules/survey { Lined }
 import ../state/finder
+import ../state/hand
 import ../state/wall
 import ./units { centimeters }
 
@@ -31,11 +33,14 @@ fn put_on(lined: Lined) {
   show_drawing()
 }
 
-// Scrolling at once could put the picture under the second half of a double click, which would
-// paint on it.
+// Scrolling at once could put a slider under the second half of a double click, which would move it.
 action show_drawing() {
   restart if running
 
   await sleep(500ms)
-  if wall.stroke is none { Window.scroll_into_view("built") }
+  if wall.stroke is not none { return }
+  before = page.rect("#built")
+  Window.scroll_into_view("built")
+  await next_draw()
+  if page.rect("#built") != before { hand.notice_scroll() }
 }
