@@ -1,6 +1,6 @@
-// Entering and keeping the safety margin.
+// Entering and keeping the weather and the safety margin.
 import test_tabs { BrowserTab, css, open_tab }
-import ../steps { figures, open_plain_wall, paint, set_margin, shape_of }
+import ../steps { enter, figures, open_plain_wall, paint, set_margin, shape_of }
 
 with test_tabs
 
@@ -84,4 +84,33 @@ test "the margin can be set by the keys, and its digits pick no material" {
   expect margin_and_coldest(tab) == "2: 5.1 °C" and tab.is_focused(field)
   for _ in 0..2 { tab.press_in(css("#built"), "space") }
   expect shape_of(tab, "insulation") != "" and shape_of(tab, "timber") == ""
+}
+
+test "Outdoors takes the page's own minus sign and a decimal comma, typed or pasted" {
+  tab = open_tab("/")
+  is_pasted = each(false, true)
+  for (text, coldest, damp, heat) in [
+    ("−8", "5.5 °C", "70 of 70", "58.5 W/m"),
+    ("−5.0", "7.1 °C", "24 of 70", "52.2 W/m"),
+    ("-2,5", "8.4 °C", "10 of 70", "47.0 W/m"),
+  ] {
+    tab.type("Outdoors, °C", if is_pasted { "" } else { text })
+    if is_pasted { tab.paste("Outdoors, °C", text) }
+    tab.press("enter")
+    expect figures(tab)[0] == coldest and figures(tab)[2] == damp and figures(tab)[4] == heat
+  }
+}
+
+test "a temperature that can't be taken is refused with the range, and the last good one stays" {
+  tab = open_tab("/")
+  (name, key) = (each("Indoors", "Outdoors"), each("enter", "tab"))
+  for typed in ["51", "5x", "", "–8", "−50,1"] {
+    for good in ["-2", "-2.5"] { enter(tab, "{name}, °C", good) }
+    before = figures(tab)
+    expect tab.count(css("[role=alert]")) == 0
+    tab.type("{name}, °C", typed)
+    tab.press(key)
+    expect tab.texts(css("[role=alert]")) == ["{name} has to be a number from −50 to 50 °C."]
+    expect figures(tab) == before and tab.value("{name}, °C") == "-2.5"
+  }
 }
