@@ -114,3 +114,25 @@ test "a temperature that can't be taken is refused with the range, and the last 
     expect figures(tab) == before and tab.value("{name}, °C") == "-2.5"
   }
 }
+
+// Each text is beside the number that a person means by it, if any.
+const entries: List<(Text, F64?)> = [
+  ("4", 4.0), (" +4 ", 4.0), ("4.5", 4.5), ("4,5", 4.5), ("-4", -4.0), ("−4", -4.0),
+  ("−,5", -0.5), ("45", 45.0), ("450", 450.0), ("–4", -4.0), ("—4", -4.0), ("4 5", none),
+  ("4x", none), ("x4", none), ("4-", none), ("−−4", none), ("4,5.1", none), ("4°F", none),
+]
+
+test "every field takes the very number that's meant, or keeps its own and says why" {
+  set_time_limit(120s)
+  tab = open_tab("/")
+  field_at = each(0..4)
+  expect tab.count(css(".weather .input input")) == 4
+  input = css(".weather > :nth-child({3 * field_at + 3}) input")
+  for (typed, meant) in entries {
+    enter(tab, input, "3")
+    enter(tab, input, typed)
+    taken = tab.value(input).to_float()
+    is_refused = tab.count(css(".refusal p")) == 1
+    expect (typed, taken) == (typed, if is_refused { 3.0 } else { meant })
+  }
+}
