@@ -1,8 +1,8 @@
 // The air on each side of the wall, the moisture that the room's air holds, and the safety margin.
 import json { Json }
 
-pub type Celsius = F64 where -50.0 <= it <= 50.0, "Enter a temperature from −50 to 50 °C."
-pub type Humidity = Int where 1 <= it <= 100, "Enter a whole number from 1 to 100."
+pub type Celsius = F64 where -50.0 <= it <= 50.0
+pub type Humidity = Int where 1 <= it <= 100
 pub type Margin = F64 where 0.0 <= it <= 5.0
 
 // `margin` is how much colder than its drawing the real wall's indoor surface is taken to be.
@@ -18,9 +18,9 @@ pub const mold_humidity = 80
 const magnus_b = 17.62
 const magnus_c = 243.12
 
-// In many countries, a phone's keypad has a comma and no point.
-pub fn read_margin(typed: Str) -> Margin? {
-  Margin.of(try typed.trim().replace(",", ".").to_float())
+// The page writes a true minus sign. In many countries, a phone's keypad has a comma and no point.
+pub fn read_number(typed: Str) -> F64? {
+  typed.trim().replace("−", "-").replace(",", ".").to_float()
 }
 
 pub fn Weather.coldest(self) -> F64 { min(@indoor, @outdoor) }

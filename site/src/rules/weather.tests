@@ -43,6 +43,8 @@ test "in any room from 0 to 40 °C, the dew and mold points are within 0.1 °C b
   }
 }
 
+fn read_margin(typed: Str) -> Margin? { Margin.of(try read_number(typed)) }
+
 test "a margin is any number from 0 to 5, with a point or a comma, and nothing else" {
   for (typed, margin) in [
     ("0", 0.0), ("5", 5.0), (" 0.04 ", 0.04), (".5", 0.5), ("2.", 2.0), ("1,25", 1.25),

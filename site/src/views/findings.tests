@@ -72,7 +72,7 @@ test "a temperature in Fahrenheit is answered with the limit" {
   tab = open_plain_wall()
   enter(tab, "Indoors, °C", "68")
   tab.focus("Outdoors, °C")
-  expect tab.has_text(css("body"), "or equal to 50")
+  expect tab.is_visible("Indoors has to be a number from −50 to 50 °C.")
 }
 
 test "every damp cell of a lopsided junction is marked where it is, and counted" {

@@ -6,5 +6,4 @@
 .refusal p { margin: 0 }
 
 [type=range] { width: 100% }
-[type=number], [inputmode=decimal] { min-width: 0; appearance: textfield; text-align: end }
-[type=number]::-webkit-inner-spin-button { display: none }
+[inputmode] { min-width: 0; text-align: end }

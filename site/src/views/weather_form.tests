@@ -1,6 +1,8 @@
 // Entering and keeping the weather and the safety margin.
 import test_tabs { BrowserTab, css, open_tab }
+import ../rules/weather { Celsius, read_number }
 import ../steps { enter, figures, open_plain_wall, paint, set_margin, shape_of }
+import ./units { tenths }
 
 with test_tabs
 
@@ -92,7 +94,7 @@ test "Outdoors takes the page's own minus sign and a decimal comma, typed or pas
   for (text, coldest, damp, heat) in [
     ("−8", "5.5 °C", "70 of 70", "58.5 W/m"),
     ("−5.0", "7.1 °C", "24 of 70", "52.2 W/m"),
-    ("-2,5", "8.4 °C", "10 of 70", "47.0 W/m"),
+    ("-2,5", "8.3 °C", "10 of 70", "47.0 W/m"),
   ] {
     tab.type("Outdoors, °C", if is_pasted { "" } else { text })
     if is_pasted { tab.paste("Outdoors, °C", text) }
@@ -134,5 +136,31 @@ test "every field takes the very number that's meant, or keeps its own and says 
     taken = tab.value(input).to_float()
     is_refused = tab.count(css(".refusal p")) == 1
     expect (typed, taken) == (typed, if is_refused { 3.0 } else { meant })
+  }
+}
+
+test "any temperature that the page writes is read back as itself" (degrees: Celsius) {
+  for text in [tenths(degrees), tenths(degrees).replace(".", ",")] {
+    expect read_number(text) is some(number) and (number - degrees).abs() < 0.0501
+  }
+}
+
+test "the arrows step a temperature or the humidity by one" {
+  tab = open_tab("/")
+  tab.type("Outdoors, °C", "−0,9")
+  tab.press("up")
+  tab.press_in("Humidity in the room, %", "down")
+  tab.reload()
+  expect tab.value("Outdoors, °C") == "0.1" and tab.value("Humidity in the room, %") == "54"
+}
+
+test "a phone gets a keyboard that has a minus, and each refusal fits its one line" {
+  tab = open_tab("/")
+  tab.resize(each(360, 1280), 800)
+  height = tab.bounding_box(css(".weather")).height
+  for name in ["Indoors, °C", "Outdoors, °C", "Humidity in the room, %"] {
+    expect tab.attribute(name, "inputmode") == if name.ends_with("%") { "numeric" } else { "text" }
+    enter(tab, name, "101")
+    expect tab.count(css(".refusal p")) == 1 and tab.bounding_box(css(".weather")).height == height
   }
 }
