@@ -1,6 +1,6 @@
 // What the page does when the browser won't keep something, or gives it back damaged.
-import test_tabs { BrowserTab, css }
-import ../steps { enter, open_plain_wall, set_margin }
+import test_tabs { BrowserTab, css, open_tab }
+import ../steps { enter, open_plain_wall, set_margin, shape_of }
 
 with test_tabs
 
@@ -53,5 +53,58 @@ test "damage to anything that the page stores is warned of" {
     tab.reload()
     expect tab.count(css(".keeping.warning")) == 1
     tab.store(:local, key, sound)
+  }
+}
+
+// Paints the cell in the middle of the picture.
+fn dab(tab: BrowserTab, material: Str) {
+  tab.click(material)
+  make(tab, :painting)
+}
+
+fn names(tab: BrowserTab) -> List<Text> { tab.texts(css(".versions tbody strong")) }
+
+const dabbed = "M30 30H31v1H30z"
+
+// The first tab has painted the Corner and saved it as "Mine", and the browser has kept neither.
+fn open_after_failure() -> (BrowserTab, BrowserTab) {
+  (first, second) = (open_tab("/"), open_tab("/"))
+  first.set_storage_full(true)
+  dab(first, "Air gap")
+  enter(first, "Name for this version", "Mine")
+  expect first.count(css(".keeping.danger")) == 1
+  first.set_storage_full(false)
+  (first, second)
+}
+
+test "Try again keeps one tab's drawing and version beside another's on the Window" {
+  set_time_limit(120s)
+  (first, second) = open_after_failure()
+  second.click("Window")
+  dab(second, "Steel")
+  enter(second, "Name for this version", "Other")
+  first.click("Try again")
+  expect first.count(css(".keeping")) == 0
+  for tab in [first, second] {
+    tab.reload()
+    tab.click("Corner")
+    expect names(tab)[3..] == ["Mine"] and shape_of(tab, "gap") == dabbed
+    tab.click("Window")
+    expect names(tab)[4..] == ["Other"] and shape_of(tab, "steel") == dabbed
+  }
+}
+
+test "Try again keeps both versions of one junction, and the drawing that was kept first" {
+  set_time_limit(120s)
+  (first, second) = open_after_failure()
+  both_painted = each(false, true)
+  if both_painted { dab(second, "Steel") }
+  enter(second, "Name for this version", "Other")
+  first.click("Try again")
+  expect first.count(css(".keeping")) == 0 and first.is_disabled("Undo") == both_painted
+  for tab in [first, second] {
+    tab.reload()
+    expect names(tab)[3..] == ["Other", "Mine"]
+    expect shape_of(tab, if both_painted { "steel" } else { "gap" }) == dabbed
   }
 }
