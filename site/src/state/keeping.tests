@@ -1,6 +1,6 @@
 // What the page does when the browser won't keep something, or gives it back damaged.
 import test_tabs { BrowserTab, css, open_tab }
-import ../steps { enter, open_plain_wall, set_margin, shape_of }
+import ../steps { enter, set_margin, shape_of }
 
 with test_tabs
 
@@ -17,8 +17,9 @@ fn make(tab: BrowserTab, change: Change) {
   }
 }
 
-fn open_with_versions() -> BrowserTab {
-  tab = open_plain_wall()
+fn open_with_versions(browser: Str = "tab") -> BrowserTab {
+  tab = open_tab("/", browser: browser)
+  tab.click("Your own")
   for name in ["First", "Second"] { enter(tab, "Name for this version", name) }
   tab
 }
@@ -107,4 +108,43 @@ test "Try again keeps both versions of one junction, and the drawing that was ke
     expect names(tab)[3..] == ["Other", "Mine"]
     expect shape_of(tab, if both_painted { "steel" } else { "gap" }) == dabbed
   }
+}
+
+// Returns all that's kept of the weather, Your own and the Corner.
+fn everything(tab: BrowserTab) -> List<Text> {
+  var found: List<Text> = [tab.value("Humidity slider"), tab.value("Outdoors slider")]
+  for junction in ["Corner", "Your own"] {
+    tab.click(junction)
+    found.extend(showing(tab))
+  }
+
+  found
+}
+
+// The other tab's changes don't clash with any of these, so the order shouldn't matter.
+test "whatever failed and whatever another tab has kept since, it ends as if nothing had failed" {
+  set_time_limit(240s)
+  (change, is_failed_twice) = (each(Change.all), each(false, true))
+  outcomes = [false, true].map(is_full => {
+    (tab, other) = (open_with_versions(browser: "{is_full}"), open_tab("/", browser: "{is_full}"))
+    tab.set_storage_full(is_full)
+    make(tab, change)
+    tab.set_storage_full(false)
+    dab(other, "Steel")
+    other.type("Outdoors slider", "-9")
+    enter(other, "Name for this version", "Other")
+    if is_failed_twice {
+      tab.set_storage_full(is_full)
+      if is_full { tab.click("Try again") }
+      tab.set_storage_full(false)
+      for step in ["Delete As built", "Delete"] { other.click(step) }
+    }
+
+    if is_full { tab.click("Try again") }
+    expect tab.count(css(".keeping")) == 0
+    tab.reload()
+    everything(tab)
+  })
+
+  expect outcomes[1] == outcomes[0]
 }
