@@ -2,6 +2,7 @@
 // the same weather to be compared.
 import json { Json }
 import unicode
+import ./merging { first_kept }
 import ./sheet { Sheet }
 
 pub data Version { key name: Text, sheet: Sheet }
@@ -47,6 +48,34 @@ pub fn Shelf.remove(edit self, unwanted: Version) {
 }
 
 pub fn Shelf.choose_baseline(edit self, name: Str) { @baseline_name = name }
+
+// Makes this tab's unsaved deletions, saves and choice of baseline on the shelf that's kept now.
+pub fn merge(before: Shelf, mine: Shelf, kept: Shelf) -> Shelf {
+  spec spared = kept.versions.filter(it => mine.versions.has(it) or not before.versions.has(it))
+  spec added = mine.versions.filter(it => not before.versions.has(it))
+
+  // Every version that's kept stays just as it is, unless this tab has deleted that very one.
+  claim result.versions.size == spared.size + added.size
+  claim every i in 0..spared.size { result.versions[i] == spared[i] }
+
+  // Every drawing that this tab has saved follows them.
+  claim every i in 0..added.size { result.versions[spared.size + i].sheet == added[i].sheet }
+
+  var shelf = Shelf {
+    versions: kept.versions.filter(it => mine.versions.has(it) or not before.versions.has(it)),
+    baseline_name: none,
+  }
+
+  var chosen = copy mine.baseline_name
+  for version in mine.versions.filter(it => not before.versions.has(it)) {
+    name = shelf.save(version.name, version.sheet)
+    if mine.baseline_name == version.name { chosen = name }
+  }
+
+  chosen = first_kept(before.baseline_name, chosen, kept.baseline_name)
+  if shelf.versions.any(version => version.name == chosen) { shelf.baseline_name = chosen }
+  shelf
+}
 
 // Returns the position of the version that the others are judged against. Unless one has been
 // chosen, that's the first.

@@ -1,5 +1,6 @@
 // The air on each side of the wall, the moisture that the room's air holds, and the safety margin.
 import json { Json }
+import ./merging { first_kept }
 
 pub type Celsius = F64 where -50.0 <= it <= 50.0
 pub type Humidity = Int where 1 <= it <= 100
@@ -21,6 +22,15 @@ const magnus_c = 243.12
 // The page writes a true minus sign. In many countries, a phone's keypad has a comma and no point.
 pub fn read_number(typed: Str) -> F64? {
   typed.trim().replace("−", "-").replace(",", ".").to_float()
+}
+
+pub fn merge(before: Weather, mine: Weather, kept: Weather) -> Weather {
+  Weather {
+    indoor: first_kept(before.indoor, mine.indoor, kept.indoor),
+    outdoor: first_kept(before.outdoor, mine.outdoor, kept.outdoor),
+    humidity: first_kept(before.humidity, mine.humidity, kept.humidity),
+    margin: first_kept(before.margin, mine.margin, kept.margin),
+  }
 }
 
 pub fn Weather.coldest(self) -> F64 { min(@indoor, @outdoor) }

@@ -148,3 +148,69 @@ test "whatever failed and whatever another tab has kept since, it ends as if not
 
   expect outcomes[1] == outcomes[0]
 }
+
+test "after a failure, any later change keeps both tabs' work, and so does a second failure's" {
+  set_time_limit(120s)
+  (first, second) = open_after_failure()
+  second.set_storage_full(true)
+  enter(second, "Name for this version", "Mine")
+  second.set_storage_full(false)
+  for step in ["Delete As built", "Delete"] { first.click(step) }
+  enter(second, "Name for this version", "Later")
+  first.reload()
+  expect names(first) == ["Patch in the corner", "Insulated outside", "Mine", "Mine (2)", "Later"]
+  expect second.count(css(".keeping")) == 0
+}
+
+test "deleting or choosing an unkept version doesn't take another tab's of the same name" {
+  set_time_limit(120s)
+  (first, second) = open_after_failure()
+  enter(second, "Name for this version", "Mine")
+  if each(true, false) {
+    for step in ["Delete Mine", "Delete"] { first.click(step) }
+    expect first.texts(css(".versions .name"))[3..] == ["Mine"]
+  } else {
+    first.type("Version to compare with", "Mine")
+    expect second.value("Version to compare with") == "Mine (2)"
+  }
+}
+
+test "no stroke or Undo after a failure erases the drawing that another tab has kept" {
+  set_time_limit(120s)
+  (first, second) = open_after_failure()
+  dab(second, "Steel")
+  if each(true, false) { dab(first, "Timber") } else { first.click("Undo") }
+  expect first.is_disabled("Undo") and first.is_disabled("Redo")
+  first.reload()
+  expect shape_of(first, "steel") == dabbed
+}
+
+test "of two changes to one figure of the weather, the one that was kept first stands" {
+  (first, second) = (open_tab("/"), open_tab("/"))
+  first.set_storage_full(true)
+  for name in ["Indoors slider", "Outdoors slider"] { first.type(name, "15") }
+  first.set_storage_full(false)
+  second.type("Outdoors slider", "-9")
+  first.click("Try again")
+  expect second.value("Indoors, °C") == "15" and first.value("Outdoors, °C") == "-9"
+}
+
+test "Try again keeps all that's showing if the room was made by clearing the storage" {
+  set_time_limit(120s)
+  tab = open_with_versions()
+  dab(tab, "Steel")
+  tab.set_storage_full(true)
+  dab(tab, "Air gap")
+  make(tab, :saving)
+  tab.set_storage_full(false)
+  for key in tab.stored_keys(:local) { tab.store(:local, key, none) }
+  if each(false, true) {
+    other = open_tab("/")
+    dab(other, "Steel")
+    make(other, :saving)
+  }
+
+  tab.click("Try again")
+  tab.reload()
+  expect names(tab) == ["First", "Second", "New"] and shape_of(tab, "gap") == dabbed
+}

@@ -6,9 +6,10 @@ import ../rules/comparison { Comparison, compare }
 import ../rules/field { Field }
 import ../rules/junctions { Junction }
 import ../rules/report { Report, assess }
-import ../rules/shelf { Shelf, Version }
+import ../rules/shelf as shelves { Shelf, Version }
 import ./climate
 import ./results
+import ./sharing
 import ./solving { Solver }
 import ./wall
 
@@ -17,7 +18,8 @@ data Shelves { by_junction: Map<Junction, Shelf> = Map() }
 Shelves is Json
 
 live saved = storage.slot("versions", Shelves {})
-live shelf = @saved.value.by_junction.get(wall.junction) else wall.junction.first_shelf()
+live writer = sharing.writer(@saved, "versions", merge)
+live shelf = @saved.value.of(wall.junction)
 
 pub live has_save_failed = @saved.has_failed
 pub live is_unreadable = @saved.is_unreadable
@@ -49,21 +51,35 @@ pub fn against_baseline(report: Report) -> Comparison? { compare(try @baseline_r
 // Returns the name that the version got.
 pub fn save(name: Str) -> Text {
   (junction, sheet) = (wall.junction, wall.sheet)
-  @saved.change(it => it.shelf_for(junction).save(name, sheet))
+  @writer.change(it => it.shelf_for(junction).save(name, sheet))
 }
 
 pub fn choose_baseline(name: Str) {
   junction = wall.junction
-  @saved.change(it => it.shelf_for(junction).choose_baseline(name))
+  @writer.change_shown(it => it.shelf_for(junction).choose_baseline(name))
 }
 
 pub fn remove(version: Version) {
   junction = wall.junction
-  @saved.change(it => it.shelf_for(junction).remove(version))
+  @writer.change_shown(it => it.shelf_for(junction).remove(version))
 }
 
 pub fn save_again() {
-  @saved.change(_ => {})
+  @writer.change(_ => {})
+}
+
+fn merge(before: Shelves, mine: Shelves, kept: Shelves) -> Shelves {
+  var merged = kept
+  for junction, own in mine.by_junction {
+    start = before.of(junction)
+    merged.by_junction[junction] = shelves.merge(start, own, kept.by_junction.get(junction) else start)
+  }
+
+  merged
+}
+
+fn Shelves.of(self, junction: Junction) -> Shelf {
+  @by_junction.get(junction) else junction.first_shelf()
 }
 
 fn Shelves.shelf_for(edit self, junction: Junction) -> edit Shelf {

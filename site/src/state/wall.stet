@@ -4,8 +4,10 @@ import storage
 import extra/undo { History }
 import ../rules/grid { Cell }
 import ../rules/junctions { Junction }
+import ../rules/merging { first_kept }
 import ../rules/sheet { Sheet }
 import ../rules/stroke { Pen, Stroke }
+import ./sharing
 
 // A junction that has never been painted on isn't here.
 data Drawings { sheets: Map<Junction, Sheet> = Map() }
@@ -13,11 +15,22 @@ Drawings is Json
 
 fn Drawings.of(self, wanted: Junction) -> Sheet { @sheets.get(wanted) else wanted.as_built() }
 
+fn merge(before: Drawings, mine: Drawings, kept: Drawings) -> Drawings {
+  var merged = kept
+  for painted, own in mine.sheets {
+    start = before.of(painted)
+    merged.sheets[painted] = first_kept(start, own, kept.sheets.get(painted) else start)
+  }
+
+  merged
+}
+
 // The steps that can be undone or redone, and the drawing that they lead to.
 type Trail { steps: History<Sheet>, sheet: Sheet }
 
 live chosen = storage.slot("junction", Junction.corner, area: :session)
 live drawings = storage.slot("drawings", Drawings {}, on.outside_change: forget_outdated())
+live writer = sharing.writer(@drawings, "drawings", merge)
 
 var trails = Map<Junction, Trail>()
 pub var stroke: Stroke? = none
@@ -73,14 +86,15 @@ pub fn step_forward() {
 }
 
 pub fn save_again() {
-  @drawings.change(_ => {})
+  @writer.change(_ => {})
+  forget_outdated()
 }
 
 // A tab that has missed another's painting catches up with that, and its own change is dropped.
 fn keep(next: Sheet, take steps: History<Sheet>) {
   (current, shown) = (@junction, @drawn)
   @trails[current] = Trail { steps, sheet: next }
-  @drawings.change(it => if it.of(current) == shown { it.sheets[current] = next })
+  @writer.change(it => if it.of(current) == shown { it.sheets[current] = next })
   forget_outdated()
 }
 

@@ -33,7 +33,8 @@ fn put_on(lined: Lined) {
   show_drawing()
 }
 
-// Scrolling at once could put a slider under the second half of a double click, which would move it.
+// Scrolling at once could put a slider under the second half of a double click, which would move
+// it.
 action show_drawing() {
   restart if running
 
