@@ -1,5 +1,7 @@
 # Reviews
 
+The five bugs below have since been dealt with, and painting up to the picture's edge now gets a warning. The owner left the other questions as they are, and README.md gives each as a limit.
+
 ## 2027-01-09, of 4fff7ec
 
 I used the built page in Chromium, by mouse, keys and touch. I tried odd entries in all four fields, double clicks and taps, two tabs, reloads, odd and repeated names, sorted linings under a new margin, 100 versions, 1,620 surface cells, pictures of one material, and walls at 45°. I also compared each example repair's verdict at margins from 0 to 5, in 42 kinds of weather. Nothing panicked, and the slowest step took about 4 s, to load 100 versions.
