@@ -1,7 +1,6 @@
 // The junction's saved versions, and how each one does in the current weather.
 import json { Json }
 import storage
-import ../rules/cautions { cautions_for }
 import ../rules/comparison { Comparison, compare }
 import ../rules/field { Field }
 import ../rules/junctions { Junction }
@@ -29,8 +28,6 @@ live chills = @all.map(version => Solver.solve(version.sheet))
 
 // These are in the order of `all`. A version that doesn't settle has none.
 pub live reports: List<Report?> = List.filled_by(@all.size, i => report_on(i))
-
-pub live cautions = @all.map(version => cautions_for(version.sheet))
 
 pub live baseline = @shelf.baseline().map(position => @all[position])
 

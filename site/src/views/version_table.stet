@@ -87,7 +87,7 @@ view Entry(row: Row, field: Str) {
         <strong>{row.name}</strong>
         if version.sheet == wall.sheet { <span class="badge">"Showing"</span> }
         if versions.reports[row.position] is some(report) and report.flaw() is none {
-          <Flags cautions={versions.cautions[row.position]}/>
+          <Flags drawing={version.sheet}/>
         }
       </span>
     </span>

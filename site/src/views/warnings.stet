@@ -1,5 +1,6 @@
 // Warns that a drawing can read too warm.
-import ../rules/cautions { Caution }
+import ../rules/cautions { Caution, cautions_for }
+import ../rules/sheet { Sheet }
 
 table warning(caution: Caution) -> Str {
   :slants          => "A slanting wall can read too warm. Draw it upright, or set a safety margin."
@@ -17,8 +18,10 @@ pub view Warnings(cautions: [Caution]) {
   }
 }
 
-pub view Flags(cautions: [Caution]) {
-  for caution in cautions {
+pub view Flags(drawing: Sheet) {
+  live found = cautions_for(drawing)
+
+  for caution in @found {
     <span class="badge warning" data-tip={warning(caution)}>{title(caution)}</span>
   }
 }
