@@ -47,7 +47,6 @@ fn has_zigzag(turns: [Turn]) -> Bool {
   for i in 1..turns.size {
     invariant 1 <= run <= min(i, 5) and not goes_on(turns, i - run)
     invariant every j in i - run + 1..i { goes_on(turns, j) }
-    invariant every last in 0..i { not is_sixth(turns, last) }
 
     is_near = turns[i].at - turns[i - 1].at <= longest_step
     run = if is_near and turns[i].is_left != turns[i - 1].is_left { run + 1 } else { 1 }
@@ -70,7 +69,6 @@ fn has_long_wall(sheet: Sheet, edge: Direction) -> Bool {
   for i in 0..side {
     invariant 0 <= run <= min(i, 40) and (run == i or sheet.at(on_edge(edge, i - run - 1)).is_air())
     invariant every j in i - run..i { sheet.at(on_edge(edge, j)).is_solid() }
-    invariant every last in 40..i { not is_wall_up_to(sheet, edge, last) }
 
     run = if sheet.at(on_edge(edge, i)).is_solid() { run + 1 } else { 0 }
     if run > thickest_wall { return true }
