@@ -214,3 +214,23 @@ test "Try again keeps all that's showing if the room was made by clearing the st
   tab.reload()
   expect names(tab) == ["First", "Second", "New"] and shape_of(tab, "gap") == dabbed
 }
+
+test "there's one warning until everything is kept, and one Try again keeps it all" {
+  set_time_limit(120s)
+  tab = open_tab("/")
+  tab.click("Window")
+  tab.set_storage_full(true)
+  enter(tab, "Outdoors, °C", "-8")
+  dab(tab, "Air gap")
+  enter(tab, "Name for this version", "Mine")
+  expect tab.count(css(".keeping")) == 1
+  tab.set_storage_full(false)
+  enter(tab, "Humidity in the room, %", "60")
+  expect tab.count(css(".keeping.danger")) == 1
+  expect tab.stored(:local, "drawings") is none and tab.stored(:local, "versions") is none
+  tab.click("Try again")
+  expect tab.count(css(".keeping")) == 0
+  tab.reload()
+  expect tab.value("Outdoors, °C") == "-8" and tab.value("Humidity in the room, %") == "60"
+  expect shape_of(tab, "gap") == dabbed and names(tab)[4..] == ["Mine"]
+}

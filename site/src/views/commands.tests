@@ -1,5 +1,5 @@
 import test_tabs { css }
-import ../steps { hold, open_plain_wall, point, shape_of }
+import ../steps { enter, figures, hold, open_plain_wall, point, shape_of }
 
 with test_tabs
 
@@ -52,4 +52,16 @@ test "the help states the tolerance, warns about corners and lists the keys" {
   )
   tab.click("Close")
   expect tab.count(css("dialog")) == 0
+}
+
+test "the keys can fill the brick with steel, which no dry room saves in the harshest weather" {
+  tab = open_plain_wall()
+  tab.focus(css("#built"))
+  for key in ["f", "6", "enter", "enter"] { tab.press(key) }
+  expect shape_of(tab, "brick") == "" and shape_of(tab, "steel").starts_with("M20 0H38")
+  expect figures(tab)[0] == "−1.0 °C" and figures(tab)[4] == "100.9 W/m"
+  enter(tab, "Indoors, °C", "50")
+  enter(tab, "Outdoors, °C", "-50")
+  expect figures(tab)[0] == "−34.1 °C"
+  expect tab.texts(css(".headline p")) == ["Dew forms however dry the room is."]
 }

@@ -25,3 +25,17 @@ test "pointing at the graph shows that place on the wall" {
   tab.point_at(css(".graph svg"), 10.5, -15.0)
   expect tab.count(css(`#built .cursor[x="37"][y="49"]`)) == 1
 }
+
+test "a post that's equally near two old surfaces is set beside the colder" {
+  tab = open_plain_wall()
+  paint(tab, "Concrete", (47, 0), (52, 59))
+  paint(tab, "Outdoor air", (53, 0), (59, 59))
+  tab.click("Save version")
+  paint(tab, "Timber", (42, 30), (42, 30))
+
+  // The concrete's line and the brick's come first, and then the post's.
+  [_, concrete, brick, post] = (tab.attribute(css("path.before"), "d") else "").split('M').list()
+    else panic("there aren't three stretches")
+  expect brick.ends_with(" -11.75") and concrete.ends_with(" -1.73")
+  expect post == "120.50 -1.73L121.50 -1.73L122.50 -1.73L123.50 -1.73"
+}

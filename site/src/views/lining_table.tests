@@ -147,3 +147,29 @@ test "the linings fit a phone and a tablet, even when they're compared with a lo
     )
   }
 }
+
+test "the linings sort by their heat with the misfits last, and Try follows its row" {
+  set_time_limit(120s)
+  tab = open_tab("/")
+  find_linings(tab)
+  tab.click(css(".linings th button", showing: "Heat flow"))
+  names = tab.texts(css(".linings tbody strong"))
+  heats = tab.texts(css(".linings tbody td:nth-child(5)"))
+  expect (names[0], heats[0]) == ("Inside 20 cm", "4.3 W/m")
+  expect (names[17], heats[17]) == ("Outside 2 cm", "32.1 W/m")
+  expect linings(tab)[18..].all(row => row.contains("Doesn't fit."))
+  tab.click(css(".linings tbody tr:first-child button"))
+  expect [0, 2, 4].map(i => figures(tab)[i]) == ["16.4 °C", "0 of 50", "4.3 W/m"]
+}
+
+test "a wall of glass needs no lining, and takes none" {
+  set_time_limit(120s)
+  tab = open_plain_wall()
+  tab.click("Fill")
+  paint(tab, "Glazing", (30, 30), (30, 30))
+  find_linings(tab)
+  expect answers(tab) == worded(["needs none", "needs none", "needs none", "needs none"])
+  expect linings(tab).size == 20
+  expect linings(tab)
+    .all(row => row.ends_with(" cm Doesn't fit. There's no air that it could take."))
+}

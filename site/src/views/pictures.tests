@@ -1,4 +1,4 @@
-import test_tabs { css, open_tab }
+import test_tabs { css, open_tab, wait }
 import ../steps { enter, figures, hold, open_plain_wall, paint, point, shape_of }
 
 with test_tabs
@@ -132,4 +132,17 @@ test "whichever air is colder is the dark one, and has its name written to show 
       expect tab.has_text(css("#thermal .air-name.on-cold"), name)
     }
   }
+}
+
+test "a finger only reads the thermal picture, and a mouse paints on it" {
+  tab = open_plain_wall()
+  tab.finger_down(css("#thermal"), 37.5, 9.5)
+  tab.finger_up()
+  expect shape_of(tab, "insulation") == "" and tab.is_disabled("Undo")
+  expect tab.texts(css(".probe")) == ["Brick: 11.7 °C on its surface, at risk of mold"]
+  wait(1s)
+  tab.point_at(css("#thermal"), 37.5, 9.5)
+  tab.pointer_down()
+  tab.pointer_up()
+  expect shape_of(tab, "insulation") == "M37 9H38v1H37z"
 }

@@ -91,3 +91,16 @@ test "a block on the Balcony that spreads the damp and chills the wall makes it 
     "The coldest spot goes from 10.1 °C to 7.2 °C. The count of damp cells goes from 18 to 38.",
   ]
 }
+
+test "the last three other versions are offered while nothing has changed" {
+  set_time_limit(120s)
+  tab = open_plain_wall()
+  for row, name in ["A", "B", "C", "D", "E"] {
+    paint(tab, "Timber", (38, row), (38, row))
+    enter(tab, "Name for this version", name)
+  }
+
+  tab.click("Open A")
+  expect tab.texts(css(".verdict > *"))
+    == ["Nothing has changed yet. Paint some insulation, or try:", "C", "D", "E"]
+}

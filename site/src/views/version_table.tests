@@ -83,3 +83,10 @@ test "versions that can't be read don't vanish without a word" {
   expect tab.texts(css("tbody strong")) == []
   expect tab.has_text(css("main"), "can't be read")
 }
+
+test "a version with no indoor surface says so, and has no coldest surface and no flag" {
+  tab = open_plain_wall()
+  paint(tab, "Brick", (38, 0), (59, 59))
+  enter(tab, "Name for this version", "Solid")
+  expect listed(tab) == ["Solid Showing 0 0 0.0 W/m No indoor surface Open"]
+}

@@ -164,3 +164,23 @@ test "a phone gets a keyboard that has a minus, and each refusal fits its one li
     expect tab.count(css(".refusal p")) == 1 and tab.bounding_box(css(".weather")).height == height
   }
 }
+
+test "an arrow can't step a temperature out of its range" {
+  tab = open_tab("/")
+  enter(tab, "Outdoors, °C", "50")
+  tab.press("up")
+  expect tab.value("Outdoors, °C") == "50"
+  expect tab.texts(css("[role=alert]")) == ["Outdoors has to be a number from −50 to 50 °C."]
+  tab.press("down")
+  expect tab.value("Outdoors, °C") == "49" and tab.count(css("[role=alert]")) == 0
+}
+
+test "the arrows don't step the margin" {
+  tab = open_tab("/")
+  (margin, shown) = each(("0", "0: 7.1 °C"), ("2", "2: 5.1 °C"))
+  set_margin(tab, margin)
+  for key in ["up", "down"] {
+    tab.press_in(field, key)
+    expect margin_and_coldest(tab) == shown and not tab.is_visible(refusal)
+  }
+}
