@@ -6,3 +6,20 @@
 pub fn first_kept<T: Equal + Copy>(before: T, mine: T, kept: T) -> T {
   if kept == before { mine } else { kept }
 }
+
+// Merges each entry that this tab has. One that's missing from `before` was at its `default`.
+pub fn merge_entries<K: Key + Copy, V: Copy + Owned>(
+  before: Map<K, V>,
+  mine: Map<K, V>,
+  kept: Map<K, V>,
+  default: fn(K) -> V,
+  merge: fn(V, V, V) -> V,
+) -> Map<K, V> {
+  var merged = kept
+  for key, own in mine {
+    start = before.get(key) else default(key)
+    merged[key] = merge(start, own, kept.get(key) else start)
+  }
+
+  merged
+}

@@ -1,23 +1,18 @@
 // The weather, with its safety margin, that every wall and version is tried in.
 import storage
 import ../rules/weather { Celsius, Humidity, Margin, cold_night }
-import ./sharing
+import ./keeping
 
-live saved = storage.slot("weather", cold_night)
-live writer = sharing.writer(@saved, "weather", weather.merge)
+const storage_key = "weather"
 
-pub live current = @saved.value
-pub live has_save_failed = @saved.has_failed
-pub live is_unreadable = @saved.is_unreadable
+live slot = storage.slot(storage_key, cold_night)
+pub live keeper = keeping.keeper(@slot, storage_key, weather.merge)
+pub live current = @keeper.value
 
-pub fn set_indoor(degrees: Celsius) { @writer.change(it => it.indoor = degrees) }
+pub fn set_indoor(degrees: Celsius) { @keeper.change(it => it.indoor = degrees) }
 
-pub fn set_outdoor(degrees: Celsius) { @writer.change(it => it.outdoor = degrees) }
+pub fn set_outdoor(degrees: Celsius) { @keeper.change(it => it.outdoor = degrees) }
 
-pub fn set_humidity(percent: Humidity) { @writer.change(it => it.humidity = percent) }
+pub fn set_humidity(percent: Humidity) { @keeper.change(it => it.humidity = percent) }
 
-pub fn set_margin(degrees: Margin) { @writer.change(it => it.margin = degrees) }
-
-pub fn save_again() {
-  @writer.change(_ => {})
-}
+pub fn set_margin(degrees: Margin) { @keeper.change(it => it.margin = degrees) }

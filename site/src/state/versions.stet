@@ -4,24 +4,25 @@ import storage
 import ../rules/comparison { Comparison, compare }
 import ../rules/field { Field }
 import ../rules/junctions { Junction }
+import ../rules/merging { merge_entries }
 import ../rules/report { Report, assess }
 import ../rules/shelf as shelves { Shelf, Version }
 import ./climate
+import ./keeping
 import ./results
-import ./sharing
 import ./solving { Solver }
 import ./wall
 
 // A junction that still has just its examples isn't here.
-data Shelves { by_junction: Map<Junction, Shelf> = Map() }
-Shelves is Json
+pub data Shelves { by_junction: Map<Junction, Shelf> = Map() }
+pub Shelves is Json
 
-live saved = storage.slot("versions", Shelves {})
-live writer = sharing.writer(@saved, "versions", merge)
-live shelf = @saved.value.of(wall.junction)
+const storage_key = "versions"
 
-pub live has_save_failed = @saved.has_failed
-pub live is_unreadable = @saved.is_unreadable
+live slot = storage.slot(storage_key, Shelves {})
+pub live keeper = keeping.keeper(@slot, storage_key, merge)
+live shelf = @keeper.value.of(wall.junction)
+
 pub live all = @shelf.versions
 pub live has_drawing = @all.any(version => version.sheet == wall.sheet)
 live chills = @all.map(version => Solver.solve(version.sheet))
@@ -48,31 +49,28 @@ pub fn against_baseline(report: Report) -> Comparison? { compare(try @baseline_r
 // Returns the name that the version got.
 pub fn save(name: Str) -> Text {
   (junction, sheet) = (wall.junction, wall.sheet)
-  @writer.change(it => it.shelf_for(junction).save(name, sheet))
+  @keeper.change(it => it.shelf_for(junction).save(name, sheet))
 }
 
 pub fn choose_baseline(name: Str) {
   junction = wall.junction
-  @writer.change_shown(it => it.shelf_for(junction).choose_baseline(name))
+  @keeper.change_shown(it => it.shelf_for(junction).choose_baseline(name))
 }
 
 pub fn remove(version: Version) {
   junction = wall.junction
-  @writer.change_shown(it => it.shelf_for(junction).remove(version))
-}
-
-pub fn save_again() {
-  @writer.change(_ => {})
+  @keeper.change_shown(it => it.shelf_for(junction).remove(version))
 }
 
 fn merge(before: Shelves, mine: Shelves, kept: Shelves) -> Shelves {
-  var merged = kept
-  for junction, own in mine.by_junction {
-    start = before.of(junction)
-    merged.by_junction[junction] = shelves.merge(start, own, kept.by_junction.get(junction) else start)
-  }
-
-  merged
+  by_junction = merge_entries(
+    before.by_junction,
+    mine.by_junction,
+    kept.by_junction,
+    it => it.first_shelf(),
+    shelves.merge,
+  )
+  Shelves { by_junction }
 }
 
 fn Shelves.of(self, junction: Junction) -> Shelf {

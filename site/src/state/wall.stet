@@ -4,47 +4,42 @@ import storage
 import extra/undo { History }
 import ../rules/grid { Cell }
 import ../rules/junctions { Junction }
-import ../rules/merging { first_kept }
+import ../rules/merging { first_kept, merge_entries }
 import ../rules/sheet { Sheet }
 import ../rules/stroke { Pen, Stroke }
-import ./sharing
+import ./keeping
 
 // A junction that has never been painted on isn't here.
-data Drawings { sheets: Map<Junction, Sheet> = Map() }
-Drawings is Json
+pub data Drawings { sheets: Map<Junction, Sheet> = Map() }
+pub Drawings is Json
 
 fn Drawings.of(self, wanted: Junction) -> Sheet { @sheets.get(wanted) else wanted.as_built() }
 
 fn merge(before: Drawings, mine: Drawings, kept: Drawings) -> Drawings {
-  var merged = kept
-  for painted, own in mine.sheets {
-    start = before.of(painted)
-    merged.sheets[painted] = first_kept(start, own, kept.sheets.get(painted) else start)
-  }
-
-  merged
+  sheets = merge_entries(before.sheets, mine.sheets, kept.sheets, it => it.as_built(), first_kept)
+  Drawings { sheets }
 }
 
 // The steps that can be undone or redone, and the drawing that they lead to.
 type Trail { steps: History<Sheet>, sheet: Sheet }
 
+const storage_key = "drawings"
+
 live chosen = storage.slot("junction", Junction.corner, area: :session)
-live drawings = storage.slot("drawings", Drawings {}, on.outside_change: forget_outdated())
-live writer = sharing.writer(@drawings, "drawings", merge)
+live slot = storage.slot(storage_key, Drawings {}, on.outside_change: forget_outdated())
+pub live keeper = keeping.keeper(@slot, storage_key, merge, on.save: forget_outdated())
 
 var trails = Map<Junction, Trail>()
 pub var stroke: Stroke? = none
 
 pub live junction = @chosen.value
-live drawn = @drawings.value.of(@junction)
+live drawn = @keeper.value.of(@junction)
 live history = @trails.get(@junction)?.steps else History<Sheet>.new(max_steps: 100)
 
 // This includes the stroke that's under way, so that the results follow the pointer.
 pub live sheet = @stroke?.sheet else @drawn
 pub live can_undo = @history.can_undo()
 pub live can_redo = @history.can_redo()
-pub live has_save_failed = @drawings.has_failed
-pub live is_unreadable = @drawings.is_unreadable
 
 pub fn choose(next: Junction) {
   cancel_stroke()
@@ -85,17 +80,11 @@ pub fn step_forward() {
   if steps.redo(edit later) { keep(later, steps) }
 }
 
-pub fn save_again() {
-  @writer.change(_ => {})
-  forget_outdated()
-}
-
 // A tab that has missed another's painting catches up with that, and its own change is dropped.
 fn keep(next: Sheet, take steps: History<Sheet>) {
   (current, shown) = (@junction, @drawn)
   @trails[current] = Trail { steps, sheet: next }
-  @writer.change(it => if it.of(current) == shown { it.sheets[current] = next })
-  forget_outdated()
+  @keeper.change(it => if it.of(current) == shown { it.sheets[current] = next })
 }
 
 // Where another tab has painted, a stroke or an Undo here would erase its work. Elsewhere Undo has
@@ -103,8 +92,6 @@ fn keep(next: Sheet, take steps: History<Sheet>) {
 fn forget_outdated() {
   if @stroke?.before != @drawn { cancel_stroke() }
   for painted in Junction.all {
-    if @trails.get(painted)?.sheet != @drawings.value.of(painted) {
-      _ = @trails.swap_remove(painted)
-    }
+    if @trails.get(painted)?.sheet != @keeper.value.of(painted) { _ = @trails.swap_remove(painted) }
   }
 }

@@ -58,7 +58,9 @@ view SaveForm() {
   fn save() {
     saved_as = versions.save(copy @name)
     @name = ""
-    if not versions.has_save_failed { toasts.show("Saved as “{saved_as}”.", kind: :success) }
+    if not versions.keeper.status.has_failed {
+      toasts.show("Saved as “{saved_as}”.", kind: :success)
+    }
   }
 
   <form class="save" on.submit={save()}>
