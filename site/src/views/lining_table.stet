@@ -6,30 +6,20 @@ import ../rules/lining { Misfit }
 import ../rules/survey { Lined }
 import ../state/finder
 import ../state/versions
+import ./figure_columns { Figures }
 import ./lining_parts { BarrierWarning, TryButton, name_of }
-import ./units { degrees, watts }
+import ./units { degrees }
 import ./verdicts
 
 // `position` is in lining.all. Only a lining that fits and settles has any of the figures.
-data Row {
-  position: Size,
-  coldest: F64? = none,
-  damp: Size? = none,
-  moldy: Size? = none,
-  heat: F64? = none,
-}
+data Row { position: Size, figures: Figures = Figures {} }
 
 pub Row is fields.Fields
 
 // The rows stay while their figures are worked out, so that the page keeps its height.
 live rows = List.filled_by(lining.all.size, position => row_at(position))
 
-live columns = [
-  column("name", "Lining", has_data: false),
-  column("coldest", "Coldest surface"),
-  column("damp", "Damp cells"),
-  column("moldy", "Others that risk mold"),
-  column("heat", "Heat flow"),
+live columns = [column("name", "Lining", has_data: false)] + figure_columns.all + [
   column("verdict", "Verdict", cell_class: "wrap", has_data: false),
   column("behind", "Behind the lining", cell_class: "wrap", has_data: false),
   data_table.actions_column("Actions", width: 70),
@@ -37,13 +27,7 @@ live columns = [
 
 fn row_at(position: Size) -> Row {
   some(:lined(lined)) = finder.current?.candidates[position] else return Row { position }
-  Row {
-    position,
-    coldest: lined.report.coldest()?.temperature,
-    damp: lined.report.damp.size,
-    moldy: lined.report.moldy().size,
-    heat: lined.report.balance.entering,
-  }
+  Row { position, figures: Figures.of(lined.report) }
 }
 
 pub view LiningTable() {
@@ -71,20 +55,15 @@ view Entry(row: Row, field: Str) {
     <strong>{name_of(lining.all[row.position])}</strong>
   } else if finder.current is some(made) {
     match made.candidates[row.position] {
-      :lined(lined) => <Figure row={row} field={field} lined={lined}/>
+      :lined(lined) => <LinedEntry row={row} field={field} lined={lined}/>
       :misfit(_, why) => if field == "verdict" { "Doesn't fit. {explain(why)}" }
       :unsettled(_) => if field == "verdict" { "Not settled. Its heat doesn't balance." }
     }
   }
 }
 
-view Figure(row: Row, field: Str, lined: Lined) {
+view LinedEntry(row: Row, field: Str, lined: Lined) {
   match field {
-    "coldest" => if row.coldest is some(coldest) { {degrees(coldest)} }
-    "damp" => if row.damp is some(count) { "{count}" }
-    "moldy" => if row.moldy is some(count) { "{count}" }
-    "heat" => if row.heat is some(heat) { {watts(heat)} }
-
     // The page gives no verdict on the very drawing that it's compared with.
     "verdict" => if versions.baseline?.sheet == lined.sheet {
       <span class="muted">"Same as the compared version"</span>
@@ -95,7 +74,8 @@ view Figure(row: Row, field: Str, lined: Lined) {
       <span class="behind">{degrees(behind)}</span>
       if lined.needs_vapor_barrier() { " " <BarrierWarning/> }
     }
-    else => <TryButton lined={lined}/>
+    "actions" => <TryButton lined={lined}/>
+    else => <figure_columns.Cell figures={row.figures} field={field}/>
   }
 }
 

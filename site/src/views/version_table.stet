@@ -10,53 +10,29 @@ import ../rules/report { Flaw, Report }
 import ../rules/shelf { Version }
 import ../state/versions
 import ../state/wall
+import ./figure_columns { Figures }
 import ./margin_note { MarginNote }
 import ./marks
 import ./textures
-import ./units { degrees, watts }
 import ./verdicts
 import ./warnings { Flags }
 
-// A version that isn't settled has none of the figures.
-data Row {
-  position: Size,
-  name: Text,
-  coldest: F64?,
-  damp: Size?,
-  moldy: Size?,
-  heat: F64?,
-  verdict: Verdict?,
-}
+// A version that isn't settled has no figures and no verdict.
+data Row { position: Size, name: Text, figures: Figures = Figures {}, verdict: Verdict? = none }
 
 pub Row is fields.Fields
 
 live rows = List.filled_by(versions.all.size, position => row_at(position))
 
-live columns = [
-  column("name", "Version", cell_class: "wrap"),
-  column("coldest", "Coldest surface"),
-  column("damp", "Damp cells"),
-  column("moldy", "Others that risk mold"),
-  column("heat", "Heat flow"),
-  column("verdict", "Verdict"),
-  data_table.actions_column("Actions", width: 130),
-]
+live columns = [column("name", "Version", cell_class: "wrap")]
+  + figure_columns.all
+  + [column("verdict", "Verdict"), data_table.actions_column("Actions", width: 130)]
 
 fn row_at(position: Size) -> Row {
-  report = versions.reports[position]
-  Row {
-    position,
-    name: versions.all[position].name,
-    coldest: report?.coldest()?.temperature,
-    damp: report?.damp.size,
-    moldy: report?.moldy().size,
-    heat: report?.balance.entering,
-    verdict: if report is some(settled) {
-      versions.against_baseline(settled)?.verdict
-    } else {
-      none
-    },
-  }
+  name = versions.all[position].name
+  report = versions.reports[position] else return Row { position, name }
+  verdict = versions.against_baseline(report)?.verdict
+  Row { position, name, figures: Figures.of(report), verdict }
 }
 
 pub view VersionTable() {
@@ -91,10 +67,6 @@ view Entry(row: Row, field: Str) {
         }
       </span>
     </span>
-    "coldest" => if row.coldest is some(coldest) { {degrees(coldest)} }
-    "damp" => if row.damp is some(count) { "{count}" }
-    "moldy" => if row.moldy is some(count) { "{count}" }
-    "heat" => if row.heat is some(heat) { {watts(heat)} } else { "Not settled" }
     "verdict" => {
       if versions.reports[row.position]?.flaw() is some(flaw) {
         <span class="badge warning">{title(flaw)}</span>
@@ -104,7 +76,8 @@ view Entry(row: Row, field: Str) {
         <verdicts.Badge verdict={verdict}/>
       }
     }
-    else => <Buttons version={version}/>
+    "actions" => <Buttons version={version}/>
+    else => <figure_columns.Cell figures={row.figures} field={field}/>
   }
 }
 
