@@ -5,7 +5,6 @@ import widgets/tabs
 import widgets/toasts
 import widgets/tooltips
 import ./rules/junctions { Junction }
-import ./state/hand
 import ./state/results
 import ./state/solving { DirectSolver, Solver }
 import ./state/wall
@@ -16,6 +15,7 @@ import ./views/help { Help }
 import ./views/linings { Linings }
 import ./views/pictures { Pictures }
 import ./views/storage_alerts { StorageAlerts }
+import ./views/stray_presses { GuardedMain }
 import ./views/textures
 import ./views/toolbox
 import ./views/trial { Trial }
@@ -27,10 +27,8 @@ with Solver = DirectSolver {}
 view Page() {
   var listener = shortcuts.Listener()
 
-  <main
+  <GuardedMain
     on.keydown={if @listener.press(event, commands.all) is some(order) { commands.run(order) }}
-    on.pointerdown={hand.notice_press(event)}
-    on.pointerup={hand.notice_release(event)}
   >
     <textures.Patterns/>
     <header class="masthead">
@@ -68,5 +66,5 @@ view Page() {
     <dialog.ConfirmDialog/>
     <toasts.ToastList/>
     <tooltips.Tooltips/>
-  </main>
+  </GuardedMain>
 }

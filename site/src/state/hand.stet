@@ -6,14 +6,6 @@ import ./wall
 
 pub type Device = keys | pointer(id: Int)
 
-// The slowest double click takes this many milliseconds, and its presses are this many pixels
-// apart.
-const double_press_time = 800.0
-const mouse_wobble = 20.0
-const finger_wobble = 50.0
-
-const reaction_time = 300ms
-
 pub var pen = Pen { tool: :box, material: :insulation, width: 3 }
 pub var cursor: Cell? = none
 
@@ -21,10 +13,8 @@ pub var cursor: Cell? = none
 // from the keys.
 var painter = Device.keys
 
-// The latest press, or its release, unless it painted.
-var idle_press: PointerEvent? = none
-
 live is_painting = wall.stroke is not none
+pub live is_painting_by_pointer = @is_painting and @painter != :keys
 
 // The keys start from the middle of the sheet.
 live place = @cursor else cell_at(side / 2, side / 2)
@@ -41,37 +31,8 @@ pub fn point_at(device: Device, cell: Cell) {
   wall.extend_stroke(cell)
 }
 
-// The page tells these of every press and release, wherever it is, after a picture has had it.
-pub fn notice_press(event: PointerEvent) {
-  @idle_press = if @is_painting and @painter != :keys { none } else { event }
-}
-
-pub fn notice_release(event: PointerEvent) {
-  if @idle_press is not none { @idle_press = event }
-}
-
-// When the page scrolls by itself, a press may already be on its way to something else.
-pub action notice_scroll() {
-  restart if running
-
-  await sleep(reaction_time)
-}
-
-// The first half of a double click can scroll the page or close a dialog, which may leave a picture
-// under the second half. That wasn't aimed at the picture.
-pub fn press_pointer(event: PointerEvent, cell: Cell) {
-  if notice_scroll.running or (@idle_press is some(first) and is_double(first, event)) { return }
-  press(:pointer(event.id), cell)
-}
-
-fn is_double(first: PointerEvent, second: PointerEvent) -> Bool {
-  apart = (second.client_x - first.client_x).hypot(second.client_y - first.client_y)
-  second.time_stamp - first.time_stamp <= double_press_time
-    and apart <= if second.touch or second.pen { finger_wobble } else { mouse_wobble }
-}
-
-fn press(device: Device, cell: Cell) {
-  if @is_painting and device != @painter and @painter != :keys { return }
+pub fn press(device: Device, cell: Cell) {
+  if @is_painting_by_pointer and device != @painter { return }
   (@painter, @cursor) = (device, cell)
   wall.begin_stroke(@pen, cell)
 }

@@ -1,11 +1,9 @@
-// What the answers and the list of linings both have.
-import page
+// A lining's name, its warning and its Try button, which both the answers and the list show.
 import widgets/toasts
 import ../rules/lining { Lining }
 import ../rules/survey { Lined }
 import ../state/finder
-import ../state/hand
-import ../state/wall
+import ./stray_presses
 import ./units { centimeters }
 
 pub fn name_of(lining: Lining) -> Text { "{lining.side.label} {centimeters(lining.thickness)}" }
@@ -30,18 +28,5 @@ fn put_on(lined: Lined) {
     toasts.show("{name_of(lined.lining)} is on the drawing. Undo takes it off.")
   }
 
-  show_drawing()
-}
-
-// Scrolling at once could put a slider under the second half of a double click, which would move
-// it.
-action show_drawing() {
-  restart if running
-
-  await sleep(500ms)
-  if wall.stroke is not none { return }
-  before = page.rect("#built")
-  Window.scroll_into_view("built")
-  await next_draw()
-  if page.rect("#built") != before { hand.notice_scroll() }
+  stray_presses.show_drawing_after_a_pause()
 }

@@ -12,6 +12,7 @@ import ./margin_note { MarginNote }
 import ./marks
 import ./probe { Probe }
 import ./sealed_air
+import ./stray_presses { is_stray }
 import ./textures
 import ./thermal
 import ./warnings { Warnings }
@@ -62,7 +63,7 @@ view Picture(id: HtmlName, label: Str, is_for_fingers: Bool = false, children: v
   fn press(event: PointerEvent) {
     if event.button == 0 and (is_for_fingers or not event.touch) {
       if not is_for_fingers { @held = results.cautions }
-      hand.press_pointer(event, cell_under(event))
+      if not is_stray(event) { hand.press(:pointer(event.id), cell_under(event)) }
     } else {
       hand.point_at(:pointer(event.id), cell_under(event))
     }

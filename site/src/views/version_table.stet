@@ -13,6 +13,7 @@ import ../state/wall
 import ./figure_columns { Figures }
 import ./margin_note { MarginNote }
 import ./marks
+import ./stray_presses
 import ./textures
 import ./verdicts
 import ./warnings { Flags }
@@ -109,7 +110,7 @@ fn open(version: Version) {
   }
 
   wall.redraw(version.sheet)
-  Window.scroll_into_view("built")
+  stray_presses.show_drawing()
 }
 
 action delete(version: Version) {
