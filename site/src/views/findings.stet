@@ -1,19 +1,18 @@
 // The results, in words and figures.
 import icons { Icon }
 import ../rules/balance { Balance, tolerance }
+import ../rules/cautions { Caution }
 import ../rules/report { Flaw, Outcome, Report, Surface }
 import ../state/results
+import ./caution_notes { Cautions }
 import ./margin_note { MarginNote }
 import ./units { degrees, watts }
-import ./warnings { Warnings }
 
 pub view Findings(outcome: Outcome) {
   <section class="findings" aria-label="Results">
     match outcome {
       :settled(report) => {
-        <Summary report={report}/>
-        <Warnings cautions={results.cautions}/>
-        <MarginNote subject="These results" coldest={report.coldest()?.temperature}/>
+        <Summary report={report} cautions={results.cautions}/>
         if report.coldest() is some(coldest) {
           <Figures report={report} coldest={coldest}/>
         }
@@ -27,13 +26,15 @@ pub view Findings(outcome: Outcome) {
   </section>
 }
 
-// A drawing that isn't a whole wall gets a warning in place of its headline.
-pub view Summary(report: Report) {
+// The headline and what qualifies it. A drawing that isn't a whole wall gets advice in its place.
+pub view Summary(report: Report, cautions: [Caution]) {
   if report.flaw() is some(flaw) {
     <p class="alert warning">{advice(flaw)}</p>
   } else if report.coldest() is some(coldest) {
     <Headline report={report} coldest={coldest}/>
   }
+  <Cautions cautions={cautions}/>
+  <MarginNote subject="These results" coldest={report.coldest()?.temperature}/>
 }
 
 pub table advice(flaw: Flaw) -> Str {

@@ -5,12 +5,12 @@ import ../rules/survey { Answer, Goal, answer }
 import ../state/finder { Obstacle }
 import ../state/results
 import ../state/wall
+import ./caution_notes { Cautions }
 import ./findings { advice }
 import ./lining_parts { BarrierWarning, TryButton }
 import ./lining_table { LiningTable }
 import ./margin_note { MarginNote }
 import ./units { centimeters, degrees }
-import ./warnings { Warnings }
 
 pub view Linings() {
   <section id="linings" class="linings" aria-labelledby="linings-title" tabindex="-1">
@@ -36,7 +36,7 @@ pub view Linings() {
         if finder.obstacle is some(obstacle) {
           <p class="alert warning">"No lining can be tried. {explain(obstacle)}"</p>
         } else {
-          <Warnings cautions={results.cautions}/>
+          <Cautions cautions={results.cautions}/>
           <Answers/>
         }
       }

@@ -8,20 +8,24 @@ import ../state/results
 import ../state/versions
 import ../state/wall
 import ./findings { Summary }
-import ./margin_note { MarginNote }
 import ./marks
 import ./probe { Probe }
 import ./sealed_air
 import ./stray_presses { is_stray }
 import ./textures
 import ./thermal
-import ./warnings { Warnings }
 
 live flow = results.settled.map(report => follow_heat(report.field))
 
-// On a phone the warnings are above the second picture. They're held as they were during a drag on
+// On a phone the cautions are above the thermal picture. They're held as they were during a drag on
 // that one, or they'd push it out from under the pointer.
-var held: List<Caution>? = none
+var held_cautions: List<Caution>? = none
+
+task release_cautions {
+  run while @held_cautions is not none and wall.stroke is none
+
+  @held_cautions = none
+}
 
 pub view Pictures() {
   <div class="pictures">
@@ -35,13 +39,11 @@ pub view Pictures() {
     // On a phone the findings are two screens down, so their headline is moved up to the painting.
     if results.settled is some(report) {
       <div class="nearby">
-        <Summary report={report}/>
-        <Warnings cautions={@held else results.cautions}/>
-        <MarginNote subject="These results" coldest={report.coldest()?.temperature}/>
+        <Summary report={report} cautions={@held_cautions else results.cautions}/>
       </div>
     }
     <figure>
-      <Picture id="thermal" label="Temperatures">
+      <Picture id="thermal" label="Temperatures" on.press={@held_cautions = results.cautions}>
         if results.settled is some(report) { <thermal.Temperatures field={report.field}/> }
         if @flow is some(flow) { <thermal.FlowLines flow={flow}/> }
       </Picture>
@@ -52,17 +54,12 @@ pub view Pictures() {
   </div>
 }
 
-task release_warnings {
-  run while @held is not none and wall.stroke is none
-
-  @held = none
-}
-
 // A finger paints only where `is_for_fingers` is true, so that a phone has somewhere to scroll by.
-view Picture(id: HtmlName, label: Str, is_for_fingers: Bool = false, children: view()) {
+// `on.press` comes just before a pointer's stroke can begin.
+view Picture(id: HtmlName, label: Str, is_for_fingers: Bool = false, children: view(), on.press) {
   fn press(event: PointerEvent) {
     if event.button == 0 and (is_for_fingers or not event.touch) {
-      if not is_for_fingers { @held = results.cautions }
+      on.press()
       if not is_stray(event) { hand.press(:pointer(event.id), cell_under(event)) }
     } else {
       hand.point_at(:pointer(event.id), cell_under(event))

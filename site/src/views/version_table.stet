@@ -10,13 +10,13 @@ import ../rules/report { Flaw, Report }
 import ../rules/shelf { Version }
 import ../state/versions
 import ../state/wall
+import ./caution_notes { CautionBadges }
 import ./figure_columns { Figures }
 import ./margin_note { MarginNote }
 import ./marks
 import ./stray_presses
 import ./textures
 import ./verdicts
-import ./warnings { Flags }
 
 // A version that isn't settled has no figures and no verdict.
 data Row { position: Size, name: Text, figures: Figures = Figures {}, verdict: Verdict? = none }
@@ -63,9 +63,7 @@ view Entry(row: Row, field: Str) {
       <span class="words">
         <strong>{row.name}</strong>
         if version.sheet == wall.sheet { <span class="badge">"Showing"</span> }
-        if versions.reports[row.position] is some(report) and report.flaw() is none {
-          <Flags drawing={version.sheet}/>
-        }
+        <CautionBadges drawing={version.sheet} settled={versions.reports[row.position]}/>
       </span>
     </span>
     "verdict" => {

@@ -1,4 +1,4 @@
-// The warnings that a drawing can read too warm.
+// The cautions that a drawing can read too warm.
 import test_tabs { BrowserTab, css, open_tab }
 import ../rules/helpers { Mirror, brick_wall, mirrored, slanting_wall }
 import ../rules/materials { Material }
@@ -10,11 +10,11 @@ const slanting = "A slanting wall can read too warm. Draw it upright, or set a s
 const along_edge = "Wall lies along the picture's edge. No heat gets out there, so it can read too warm. Leave air along it."
 
 // These are beside the headline, wherever the window's width has put that.
-fn warnings(tab: BrowserTab) -> List<Text> {
+fn cautions(tab: BrowserTab) -> List<Text> {
   tab.texts(css(".findings .caution, .nearby .caution"))
 }
 
-fn flags(tab: BrowserTab) -> List<Text> { tab.texts(css(".versions .name .badge.warning")) }
+fn badges(tab: BrowserTab) -> List<Text> { tab.texts(css(".versions .name .badge.warning")) }
 
 test "brick at 45° is warned of by the headline, with the linings and in its version's row" {
   set_time_limit(120s)
@@ -23,17 +23,17 @@ test "brick at 45° is warned of by the headline, with the linings and in its ve
   tab.click("Save version")
   draw(tab, slanting_wall(1, 1, 43, 59))
   expect figures(tab)[0] == "10.9 °C" and figures(tab)[4] == "67.9 W/m"
-  expect warnings(tab) == [slanting] and tab.is_visible("No dew, but mold may grow")
+  expect cautions(tab) == [slanting] and tab.is_visible("No dew, but mold may grow")
   find_linings(tab)
   expect answers(tab)[0] == "It needs no lining."
   expect tab.texts(css(".linings .caution")) == [slanting]
 
   set_margin(tab, "1.5")
   expect figures(tab)[0] == "9.4 °C" and figures(tab)[2] == "38 of 60"
-  expect warnings(tab) == [slanting]
+  expect cautions(tab) == [slanting]
 
   for step in ["Save version", "Start over"] { tab.click(step) }
-  expect tab.count(css(".caution")) == 0 and flags(tab) == ["Slanting wall"]
+  expect tab.count(css(".caution")) == 0 and badges(tab) == ["Slanting wall"]
   expect tab.has_text(css(".versions tbody tr", showing: "Version 2"), "Slanting wall")
 }
 
@@ -49,8 +49,8 @@ test "a wall that's damp all over is marked all over or warned of, at any slope 
     draw(tab, slanting_wall(across, down, first, first + depth - 1))
     (damp, all) = figures(tab)[2].cut_text(" of ")
     is_upright = across == 0 or down == 0
-    expect all == damp or warnings(tab).has(slanting)
-    if is_upright { expect not warnings(tab).has(slanting) }
+    expect all == damp or cautions(tab).has(slanting)
+    if is_upright { expect not cautions(tab).has(slanting) }
   }
 }
 
@@ -60,15 +60,15 @@ test "concrete that's painted to the edge is warned of, and a cell in from it is
   tab.resize(each(390, 1280), 844)
   paint(tab, "Concrete", (1, 1), (59, 8))
   paint(tab, "Concrete", (1, 1), (8, 50))
-  expect figures(tab)[0] == "7.7 °C" and figures(tab)[2] == "14 of 70" and warnings(tab) == []
+  expect figures(tab)[0] == "7.7 °C" and figures(tab)[2] == "14 of 70" and cautions(tab) == []
 
   paint(tab, "Concrete", (0, 0), (59, 8))
   paint(tab, "Concrete", (0, 0), (8, 50))
-  expect figures(tab)[0] == "12.4 °C" and warnings(tab) == [along_edge]
+  expect figures(tab)[0] == "12.4 °C" and cautions(tab) == [along_edge]
   find_linings(tab)
   expect tab.texts(css(".linings .caution")) == [along_edge]
   tab.click("Save version")
-  expect flags(tab) == ["Along the edge"]
+  expect badges(tab) == ["Along the edge"]
 }
 
 // A cell of outdoor air along the edge lets the heat out, as the real outdoors would.
@@ -82,9 +82,9 @@ test "a layer that's run out to any edge changes no figure without a warning" {
     (aired, shut) = (mirrored(aired, mirror), mirrored(shut, mirror))
     draw(tab, aired)
     honest = figures(tab)
-    expect warnings(tab) == []
+    expect cautions(tab) == []
     draw(tab, shut)
-    expect figures(tab) == honest or warnings(tab) == [along_edge]
+    expect figures(tab) == honest or cautions(tab) == [along_edge]
   }
 }
 
@@ -96,13 +96,13 @@ test "both warnings can show at once, but neither does for a wall with a hole" {
   draw(tab, both)
   tab.click("Save version")
   find_linings(tab)
-  expect warnings(tab) == [slanting, along_edge]
+  expect cautions(tab) == [slanting, along_edge]
   expect tab.texts(css(".linings .caution")) == [slanting, along_edge]
   expect not tab.overflows_horizontally(css("html, .versions .name"))
 
   draw(tab, both.plus(:room, rows: (30, 30)))
   tab.click("Save version")
-  expect tab.count(css(".caution")) == 0 and flags(tab) == ["Slanting wall", "Along the edge"]
+  expect tab.count(css(".caution")) == 0 and badges(tab) == ["Slanting wall", "Along the edge"]
 }
 
 test "a warning follows a drag, unless it would push the picture out from under that" {
@@ -110,7 +110,7 @@ test "a warning follows a drag, unless it would push the picture out from under 
   tab = open_plain_wall()
   tab.resize(500, 1500)
   hold(tab, (0, 5), (19, 55))
-  expect warnings(tab) == [along_edge]
+  expect cautions(tab) == [along_edge]
   tab.press("escape")
   tab.pointer_up()
 
@@ -120,7 +120,7 @@ test "a warning follows a drag, unless it would push the picture out from under 
   tab.point_at(css("#thermal"), 19.5, 55.5)
   expect tab.bounding_box(css("#thermal")) == before
   tab.pointer_up()
-  expect warnings(tab) == [along_edge]
+  expect cautions(tab) == [along_edge]
 }
 
 test "How it works gives both rules, and what they miss" {
