@@ -1,6 +1,6 @@
 // The indoor surface, unrolled into a graph of its temperature.
 import ../rules/grid { Cell }
-import ../rules/report { Report }
+import ../rules/report { Report, face_temperature }
 import ../rules/walks
 import ./shapes { Point }
 
@@ -20,8 +20,7 @@ pub fn unroll(report: Report, baseline: Report?) -> Profile {
   var profile = Profile { lowest: weather.indoor, highest: weather.indoor }
   profile.make_room_for(weather.dew_point())
   for stretch in walks.stretches(report.field.sheet) {
-    edges = stretch.map(face => report.field.coldest_on_edge(face.cell, face.toward))
-    now = profile.plot(edges.map(edge => weather.lowered(edge)))
+    now = profile.plot(stretch.map(face => face_temperature(report.field, face.cell, face.toward)))
     profile.now.push(now)
     if baseline is some(earlier) and not earlier.surfaces.is_empty() {
       before = profile.plot(stretch.map(face => earlier.surface_near(face.cell).temperature))

@@ -6,6 +6,9 @@ import ./grid { Cell, Direction, cell_count, neighbor, squared_distance }
 import ./sheet { keeps_out_the_cold }
 import ./weather { more_margin_is_never_warmer }
 
+// Temperatures that are this close differ only by rounding, as a symmetric wall's two spots do.
+const rounding = 1e-9
+
 // A solid cell that shares an edge with the room's air, and the coldest point on such an edge,
 // less the safety margin.
 pub data Surface { cell: Cell, temperature: F64 }
@@ -98,19 +101,21 @@ pub fn assess(take field: Field) -> Outcome {
   :settled(Report { balance, surfaces: find_surfaces(field), damp: find_damp(field), field })
 }
 
-// Returns none unless that edge of the cell is an indoor surface.
-fn face_temperature(field: Field, cell: Cell, direction: Direction) -> F64? {
-  claim (result is not none) == is_indoor_edge(field, cell, direction)
-  claim if result is some(temperature) {
-    identical(temperature, reading(field, cell, direction))
-      and is_between_airs(temperature, field.weather)
-  }
+// Returns the temperature of an edge that the room touches, less the margin.
+pub fn face_temperature(field: Field, cell: Cell, direction: Direction) -> F64 {
+  claim identical(result, reading(field, cell, direction))
+  claim is_between_airs(result, field.weather)
 
-  if field.sheet.faces(cell, direction, :room) {
-    field.weather.lowered(field.coldest_on_edge(cell, direction))
-  } else {
-    none
-  }
+  field.weather.lowered(field.coldest_on_edge(cell, direction))
+}
+
+// Reads each of the cell's edges that the room touches. Returns none if there are no such edges.
+fn coldest_face(field: Field, cell: Cell, temperature_of: fn(Direction) -> F64) -> F64? {
+  claim (result is not none) == is_indoor_surface(field, cell)
+
+  Direction.all
+    .filter_map(it => if field.sheet.faces(cell, it, :room) { temperature_of(it) } else { none })
+    .min()
 }
 
 fn surface_temperature(field: Field, cell: Cell) -> F64? {
@@ -120,7 +125,7 @@ fn surface_temperature(field: Field, cell: Cell) -> F64? {
   claim (result is not none) == is_indoor_surface(field, cell)
   claim if result is some(temperature) { is_own_temperature(field, cell, temperature) }
 
-  Direction.all.filter_map(direction => face_temperature(field, cell, direction)).min()
+  coldest_face(field, cell, direction => face_temperature(field, cell, direction))
 }
 
 fn find_surfaces(field: Field) -> List<Surface> {
@@ -197,21 +202,37 @@ pub fn Report.coldest(self) -> Surface? {
   }
 
   lowest = try @surfaces.min_by(surface => surface.temperature)
-  tied = @surfaces.filter(it => it.temperature.is_near(lowest.temperature, 1e-9))
+  Surface { ..lowest, cell: cell_to_mark(@field, @tied_with(lowest)) }
+}
 
-  // Surfaces that the margin has taken down to the coldest air all tie, so the mark goes by how
-  // cold they were. In a symmetric wall, only rounding tells two spots apart. Taking the first
-  // keeps the mark still.
-  least = tied.map(it => without_margin(@field, it.cell)).min() else panic("the lowest is tied")
-  first = tied.first_where(it => without_margin(@field, it.cell).is_near(least, 1e-9)) else lowest
-  Surface { cell: first.cell, temperature: lowest.temperature }
+// Returns the cells of all the surfaces that are as cold as this one, but for rounding.
+fn Report.tied_with(self, surface: Surface) -> List<Cell> {
+  claim every cell in 0..cell_count {
+    result.has(cell)
+      == @surfaces.any(it => it.cell == cell and it.temperature.is_near(surface.temperature, 1e-9))
+  }
+
+  @surfaces.filter(it => it.temperature.is_near(surface.temperature, rounding)).map(it => it.cell)
+}
+
+// Surfaces that the margin has taken down to the coldest air all tie, so the mark goes by how cold
+// they'd be without it. If that's a tie too, taking the first keeps the mark still.
+fn cell_to_mark(field: Field, tied: [Cell]) -> Cell {
+  proved require not tied.is_empty(), every cell in tied { is_indoor_surface(field, cell) }
+  claim never panics
+  claim tied.has(result)
+
+  least = tied.map(cell => without_margin(field, cell)).min() else panic("there's a cell")
+  tied.first_where(cell => without_margin(field, cell).is_near(least, rounding))
+    else panic("one of them is the least")
 }
 
 fn without_margin(field: Field, cell: Cell) -> F64 {
-  Direction.all
-      .filter(direction => field.sheet.faces(cell, direction, :room))
-      .map(direction => field.coldest_on_edge(cell, direction))
-      .min()
+  proved require is_indoor_surface(field, cell)
+  claim never panics
+  claim -50.0 <= result <= 50.0
+
+  coldest_face(field, cell, it => field.coldest_on_edge(cell, it))
     else panic("it's an indoor surface")
 }
 
@@ -225,8 +246,7 @@ pub fn Report.cold_spots(self) -> List<Cell> {
         ))
   }
 
-  coldest = @coldest() else return []
-  @surfaces.filter(it => it.temperature.is_near(coldest.temperature, 1e-9)).map(it => it.cell)
+  @tied_with(@coldest() else return [])
 }
 
 // Returns the surface cells that are above the dew point, but cold enough for mold.
@@ -274,12 +294,19 @@ pub proof fn cold_spots_are_nearest_themselves(report: Report, coldest: Surface)
     report.surface_near(cell).temperature < coldest.temperature + 0.2
   }
 
+  // This is the very value that cold_spots goes by. `coldest` only equals it, as 0 does −0.
+  lowest = report.coldest()?.temperature else return
   prove every cell in report.cold_spots() {
     report.surface_near(cell).temperature < coldest.temperature + 0.2
   } by {
+    prove report.surfaces.any(it => it.cell == cell and it.temperature.is_near(lowest, 1e-9))
     prove report.surface_near(cell).cell == cell
-    prove report.surface_near(cell).temperature.is_near(coldest.temperature, 1e-9)
-    rounding_is_slight(report.surface_near(cell).temperature, coldest.temperature)
+    prove every other in report.surfaces {
+      if other.cell == cell { identical(other, report.surface_near(cell)) }
+    }
+
+    prove report.surface_near(cell).temperature.is_near(lowest, 1e-9)
+    rounding_is_slight(report.surface_near(cell).temperature, lowest)
   }
 }
 

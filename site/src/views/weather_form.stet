@@ -68,10 +68,13 @@ pub view WeatherForm() {
 }
 
 view Row(setting: Setting, on.offer: F64?) {
-  // The rounding keeps −0.9 + 1 from showing as 0.09999999999999998.
+  // The arrows step by one, as they would in a field for numbers. The margin is left out, since
+  // it's set in tenths, and a whole degree is a fifth of its range. Its slider takes the arrows.
   fn step(event: KeyEvent, typed: Str, by: F64) {
     if setting == :margin { return }
     event.prevent_default()
+
+    // The rounding keeps −0.9 + 1 from showing as 0.09999999999999998.
     on.offer(read_number(typed).map(number => ((number + by) * 1e9).round() / 1e9))
   }
 
