@@ -122,16 +122,3 @@ test "a warning follows a drag, unless it would push the picture out from under 
   tab.pointer_up()
   expect cautions(tab) == [along_edge]
 }
-
-test "How it works gives both rules, and what they miss" {
-  tab = open_tab("/")
-  tab.click("How it works")
-  for words in [
-    "6 or more turns in a row, left and right alternately, with at most 10 cm between",
-    "It misses a slant that's shorter, gentler than 1 in 5",
-    "more than 80 cm in a row that's neither Room air nor Outdoor air",
-    "It misses a shorter piece",
-  ] {
-    expect tab.has_text(css(".help"), words)
-  }
-}

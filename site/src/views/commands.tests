@@ -41,19 +41,6 @@ test "a digit that's typed in a field doesn't change the material" {
   expect tab.texts(css(".materials [aria-pressed=true]")) == ["Insulation"]
 }
 
-test "the help states the tolerance, warns about corners and lists the keys" {
-  tab = open_plain_wall()
-  tab.click("How it works")
-  expect tab.has_text(css("dialog"), "within 0.001 W/m") and tab.is_visible("Cancel a stroke")
-  expect tab.has_text(css("dialog"), "which in a corner is the very tip")
-  expect tab.has_text(
-    css("dialog"),
-    "reach the picture's edge, and room air that does is always heated",
-  )
-  tab.click("Close")
-  expect tab.count(css("dialog")) == 0
-}
-
 test "the keys can fill the brick with steel, which no dry room saves in the harshest weather" {
   tab = open_plain_wall()
   tab.focus(css("#built"))

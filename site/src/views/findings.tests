@@ -2,7 +2,7 @@ import test_tabs { css, open_tab }
 import ../rules/helpers { report_on }
 import ../rules/junctions { Junction }
 import ../rules/weather { cold_night }
-import ../steps { enter, figures, open_plain_wall, paint }
+import ../steps { enter, figures, open_plain_wall, paint, set_margin }
 
 with test_tabs
 
@@ -115,4 +115,18 @@ test "a plain double pane stays dry" {
   paint(tab, "Glazing", (20, 0), (20, 59))
   expect figures(tab) == ["15.4 °C", "10.7 °C", "0 of 60", "0", "42.2 W/m"]
   expect tab.is_visible("The wall stays dry")
+}
+
+test "the Corner's results go by the margin, and its dew point and heat don't" {
+  tab = open_tab("/")
+  expect tab.is_visible("No dew forms if the room's humidity is 43% or less.")
+  set_margin(tab, "1")
+  expect figures(tab) == ["6.1 °C", "10.7 °C", "70 of 70", "0", "52.2 W/m"]
+  expect tab.texts(css(".headline > *"))
+    == ["Damp on 70 cells", "No dew forms if the room's humidity is 40% or less."]
+  expect tab.texts(css(".cold-spot text")) == ["6.1 °C", "6.1 °C"]
+  expect tab.count(css(".picture .damp-cells rect")) == 140
+  expect tab.is_visible("Others that risk mold (≤ 14.1 °C)")
+  set_margin(tab, "0")
+  expect figures(tab) == ["7.1 °C", "10.7 °C", "24 of 70", "46", "52.2 W/m"]
 }

@@ -1,5 +1,5 @@
 import test_tabs { css }
-import ../steps { enter, open_plain_wall, paint }
+import ../steps { enter, open_plain_wall, paint, set_margin }
 
 with test_tabs
 
@@ -38,4 +38,15 @@ test "a post that's equally near two old surfaces is set beside the colder" {
     else panic("there aren't three stretches")
   expect brick.ends_with(" -11.75") and concrete.ends_with(" -1.73")
   expect post == "120.50 -1.73L121.50 -1.73L122.50 -1.73L123.50 -1.73"
+}
+
+test "the margin lowers both of the graph's lines, and not its levels for mold and dew" {
+  tab = open_plain_wall()
+  enter(tab, "Name for this version", "Bare")
+  paint(tab, "Insulation", (38, 0), (42, 59))
+  set_margin(tab, "2")
+  expect tab.attribute(css("path.now"), "d")?.ends_with("L59.50 -16.27") == true
+  expect tab.attribute(css("path.before"), "d")?.ends_with("L59.50 -9.75") == true
+  expect tab.attribute(css("rect.mold"), "y") == "-14.08"
+  expect tab.attribute(css("rect.dew"), "y") == "-10.68"
 }

@@ -1,5 +1,7 @@
 import test_tabs { css, open_tab, wait }
-import ../steps { answers, enter, figures, find_linings, linings, open_plain_wall, paint, worded }
+import ../steps {
+  answers, enter, figures, find_linings, linings, open_plain_wall, paint, set_margin, worded,
+}
 
 with test_tabs
 
@@ -172,4 +174,31 @@ test "a wall of glass needs no lining, and takes none" {
   expect linings(tab).size == 20
   expect linings(tab)
     .all(row => row.ends_with(" cm Doesn't fit. There's no air that it could take."))
+}
+
+test "a margin rules out the Window's thinnest lining, in the list and once it's tried" {
+  set_time_limit(120s)
+  tab = open_tab("/")
+  tab.click("Window")
+  set_margin(tab, "0.5")
+  find_linings(tab)
+  expect answers(tab)[2..] == worded(["4", "none"])
+  expect linings(tab)[10].starts_with("Outside 2 cm 10.6 °C 2 3 ")
+  expect linings(tab)[10].ends_with("W/m Helps Try")
+  tab.click("Try outside 2 cm")
+  expect figures(tab)[0] == "10.6 °C" and figures(tab)[2].starts_with("2 of ")
+  expect figures(tab)[3] == "3" and tab.texts(css(".verdict .badge")) == ["Helps"]
+}
+
+// The dew point is 9.3 °C, so 2 °C off the temperature behind would bring on the warning.
+test "the margin changes neither the temperature behind a lining nor its warning" {
+  set_time_limit(120s)
+  tab = open_tab("/")
+  tab.click("Open Insulated outside")
+  tab.type("Humidity slider", "50")
+  set_margin(tab, "2")
+  find_linings(tab)
+  expect linings(tab)[0].starts_with("Inside 2 cm 13.0 °C ")
+  expect linings(tab)[0].ends_with(" 10.7 °C Try")
+  expect linings(tab)[1].ends_with(" 7.7 °C Needs a vapor barrier Try")
 }

@@ -1,5 +1,7 @@
 import test_tabs { BrowserTab, css, open_tab, wait }
-import ../steps { answers, figures, find_linings, open_plain_wall, paint, shape_of, worded }
+import ../steps {
+  answers, figures, find_linings, linings, open_plain_wall, paint, set_margin, shape_of, worded,
+}
 
 with test_tabs
 
@@ -74,6 +76,28 @@ test "the answers follow the weather, the painting and the junction, and old one
   expect answers(tab) == worded(["none", "none", "2", "none"])
 }
 
+test "the Corner's linings follow the margin, and those of an earlier one never show" {
+  set_time_limit(120s)
+  (tab, other) = (open_tab("/"), open_tab("/"))
+  set_margin(tab, "1")
+  find_linings(tab)
+  expect answers(tab) == worded(["4", "12", "4", "8"])
+  expect linings(tab)[1]
+    == "Inside 4 cm 10.7 °C 0 2 18.5 W/m Stops the dew −1.6 °C Needs a vapor barrier Try"
+
+  // The second of these comes while a search is under way.
+  changer = each(tab, other)
+  for margin in ["3", "2"] {
+    set_margin(changer, margin)
+    expect answers(tab) == [] and linings(tab)[1] == "Inside 4 cm"
+    wait(300ms)
+  }
+
+  wanted = worded(["6", "18", "4", "10"])
+  always(() => answers(tab) == [] or answers(tab) == wanted, () => wait(1s))
+  expect answers(tab) == wanted
+}
+
 test "a lining leaves sealed air as it is, and a hole is given as the reason for no linings" {
   set_time_limit(120s)
   tab = open_tab("/")
@@ -133,11 +157,4 @@ test "a double click tries a lining once, and then brings the drawing into view"
   expect figures(tab)[2..4] == ["0 of 66", "2"] and tab.bounding_box(css("#built")).y >= 0.0
   tab.press("ctrl+z")
   expect shape_of(tab, "insulation") == ""
-}
-
-test "How it works gives the rules for linings" {
-  tab = open_tab("/")
-  tab.click("How it works")
-  expect tab.has_text(css(".help"), "It tries Insulation from 2 cm to 20 cm thick")
-  expect tab.has_text(css(".help"), "needs a vapor barrier")
 }

@@ -1,5 +1,5 @@
-import test_tabs { css, open_tab, wait }
-import ../steps { enter, figures, hold, open_plain_wall, paint, point, shape_of }
+import test_tabs { BrowserTab, css, open_tab, wait }
+import ../steps { enter, figures, hold, open_plain_wall, paint, point, set_margin, shape_of }
 
 with test_tabs
 
@@ -145,4 +145,16 @@ test "a finger only reads the thermal picture, and a mouse paints on it" {
   tab.pointer_down()
   tab.pointer_up()
   expect shape_of(tab, "insulation") == "M37 9H38v1H37z"
+}
+
+fn bands(tab: BrowserTab) -> List<Text?> {
+  List.filled_by(20, i => tab.attribute(css(".bands > :nth-child({i + 1})"), "d"))
+}
+
+test "the margin leaves the picture's colors, scale and lines as they are" {
+  tab = open_tab("/")
+  (colors, lines) = (bands(tab), tab.attribute(css(".flow-lines"), "d"))
+  set_margin(tab, "5")
+  expect bands(tab) == colors and tab.attribute(css(".flow-lines"), "d") == lines
+  expect tab.texts(css(".scale span")) == ["−5.0 °C", "20.0 °C"]
 }

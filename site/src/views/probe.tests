@@ -1,5 +1,5 @@
-import test_tabs { css, open_tab }
-import ../steps { enter, hold, open_plain_wall, point }
+import test_tabs { BrowserTab, css, open_tab }
+import ../steps { enter, figures, hold, open_plain_wall, point, set_margin }
 
 with test_tabs
 
@@ -32,4 +32,19 @@ test "the middle of the Window's pane has no dew on a colder night, in a more hu
   point(tab, 55, 25)
   expect tab.texts(css(".probe")) == ["Glazing: 14.5 °C on its surface, at risk of mold"]
   expect tab.count(css(".damp-cells rect[x='55'][y='25']")) == 0
+}
+
+fn probed(tab: BrowserTab, column: Int) -> Text {
+  point(tab, column, 9)
+  tab.texts(css(".probe"))[0]
+}
+
+test "the margin lowers the reading on the surface, and none within the wall" {
+  set_time_limit(120s)
+  tab = open_plain_wall()
+  within = List.filled_by(17, i => probed(tab, 20 + i))
+  set_margin(tab, "1.5")
+  expect figures(tab)[2] == "60 of 60"
+  expect probed(tab, 37) == "Brick: 10.2 °C on its surface, damp"
+  expect List.filled_by(17, i => probed(tab, 20 + i)) == within and within[5] == "Brick: 1.0 °C"
 }

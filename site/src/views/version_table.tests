@@ -1,5 +1,5 @@
-import test_tabs { BrowserTab, css }
-import ../steps { enter, figures, open_plain_wall, paint, shape_of }
+import test_tabs { BrowserTab, css, open_tab }
+import ../steps { enter, figures, open_plain_wall, paint, set_margin, shape_of }
 
 with test_tabs
 
@@ -89,4 +89,16 @@ test "a version with no indoor surface says so, and has no coldest surface and n
   paint(tab, "Brick", (38, 0), (59, 59))
   enter(tab, "Name for this version", "Solid")
   expect listed(tab) == ["Solid Showing 0 0 0.0 W/m No indoor surface Open"]
+}
+
+test "the Window's saved versions and their verdicts go by the margin" {
+  tab = open_tab("/")
+  tab.click("Window")
+  over_frame = css("tbody tr", showing: "Insulated over the frame")
+  expect tab.has_text(over_frame, "Stops the dew")
+  set_margin(tab, "2")
+  expect tab.texts(css("tbody tr"))[0].starts_with("As built Showing 7.0 °C 27 ")
+  expect tab.count(css("tbody tr:first-child .damp-cells rect")) == 27
+  listed = tab.texts(over_frame)[0]
+  expect listed.contains(" °C 2 20 ") and listed.ends_with("W/m Helps Open")
 }
