@@ -39,17 +39,6 @@ test "the page fits a phone and a tablet, even with a long name, and has one hea
   }
 }
 
-test "saved data that's damaged gives way to the examples" {
-  tab = open_tab("/")
-  tab.store(:local, "weather", `{"indoor":20,"outdoor":-5,"humidity":0}`)
-  tab.store(:local, "drawings", `{"sheets":{"corner":"bbb"}}`)
-  tab.store(:local, "versions", "[")
-  tab.reload()
-  expect tab.texts(css("tbody strong")) == ["As built", "Patch in the corner", "Insulated outside"]
-  expect tab.texts(css("tbody .name"))[0] == "As built Showing"
-  expect tab.value("Humidity slider") == "55"
-}
-
 test "random use never breaks the page" {
   set_time_limit(120s)
   open_tab("/").run_random_steps(60)

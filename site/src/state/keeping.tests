@@ -1,6 +1,6 @@
 // What the page does when the browser won't keep something, or gives it back damaged.
 import test_tabs { BrowserTab, css, open_tab }
-import ../steps { enter, set_margin, shape_of }
+import ../steps { enter, open_plain_wall, set_margin, shape_of }
 
 with test_tabs
 
@@ -43,6 +43,24 @@ test "any change that isn't kept is warned of, until trying again has kept it" {
   expect showing(tab) == after
 }
 
+test "a version that the browser couldn't keep is said to be at risk, and can be saved again" {
+  tab = open_plain_wall()
+  tab.set_storage_full(true)
+  enter(tab, "Name for this version", "Mine")
+  expect tab.has_text(css("main"), "will be lost when this page is closed")
+  tab.set_storage_full(false)
+  tab.click("Try again")
+  tab.reload()
+  expect tab.texts(css("tbody strong")) == ["Mine"]
+}
+
+test "a version that the browser can't keep isn't called saved" {
+  tab = open_plain_wall()
+  tab.set_storage_full(true)
+  tab.click("Save version")
+  expect tab.count(css(".toast[data-kind=success]")) == 0
+}
+
 test "damage to anything that the page stores is warned of" {
   set_time_limit(120s)
   tab = open_with_versions()
@@ -55,6 +73,26 @@ test "damage to anything that the page stores is warned of" {
     expect tab.count(css(".keeping.warning")) == 1
     tab.store(:local, key, sound)
   }
+}
+
+test "saved data that's damaged gives way to the examples" {
+  tab = open_tab("/")
+  tab.store(:local, "weather", `{"indoor":20,"outdoor":-5,"humidity":0}`)
+  tab.store(:local, "drawings", `{"sheets":{"corner":"bbb"}}`)
+  tab.store(:local, "versions", "[")
+  tab.reload()
+  expect tab.texts(css("tbody strong")) == ["As built", "Patch in the corner", "Insulated outside"]
+  expect tab.texts(css("tbody .name"))[0] == "As built Showing"
+  expect tab.value("Humidity slider") == "55"
+}
+
+test "versions that can't be read don't vanish without a word" {
+  tab = open_plain_wall()
+  tab.click("Save version")
+  tab.store(:local, "versions", tab.stored(:local, "versions")?.replace("bbb", "b?b"))
+  tab.reload()
+  expect tab.texts(css("tbody strong")) == []
+  expect tab.has_text(css("main"), "can't be read")
 }
 
 // Paints the cell in the middle of the picture.

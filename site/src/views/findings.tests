@@ -38,27 +38,6 @@ test "both pictures mark as many cells as are counted" {
   }
 }
 
-test "the weather is used as it's typed, and is kept after a reload" {
-  tab = open_plain_wall()
-  enter(tab, "Indoors, °C", "22.5")
-  enter(tab, "Outdoors, °C", "-12")
-  enter(tab, "Humidity in the room, %", "30")
-  tab.reload()
-  tab.click("Your own")
-  expect figures(tab) == ["11.1 °C", "4.0 °C", "0 of 60", "0", "54.7 W/m"]
-  expect tab.is_visible("The wall stays dry")
-}
-
-test "weather that's impossible or blank is turned down" {
-  tab = open_plain_wall()
-  before = figures(tab)
-  for text in ["0", "101", "55.5", ""] { enter(tab, "Humidity in the room, %", text) }
-  for text in ["-273", "68", ""] { enter(tab, "Indoors, °C", text) }
-  tab.focus("Outdoors, °C")
-  expect figures(tab) == before
-  expect tab.value("Humidity in the room, %") == "55" and tab.value("Indoors, °C") == "20"
-}
-
 test "no heat flows between equal airs, and in summer it flows inward" {
   tab = open_plain_wall()
   tab.type("Outdoors slider", "20")
@@ -66,13 +45,6 @@ test "no heat flows between equal airs, and in summer it flows inward" {
   enter(tab, "Outdoors, °C", "35")
   expect figures(tab) == ["25.0 °C", "10.7 °C", "0 of 60", "0", "23.8 W/m"]
   expect tab.is_visible("Settled") and tab.is_visible("No dew forms however humid the room is.")
-}
-
-test "a temperature in Fahrenheit is answered with the limit" {
-  tab = open_plain_wall()
-  enter(tab, "Indoors, °C", "68")
-  tab.focus("Outdoors, °C")
-  expect tab.is_visible("Indoors has to be a number from −50 to 50 °C.")
 }
 
 test "every damp cell of a lopsided junction is marked where it is, and counted" {

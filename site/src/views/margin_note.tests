@@ -1,7 +1,5 @@
 import test_tabs { BrowserTab, css, open_tab, wait }
-import ../steps {
-  answers, enter, figures, find_linings, linings, open_plain_wall, paint, point, set_margin, worded,
-}
+import ../steps { enter, figures, open_plain_wall, set_margin }
 
 with test_tabs
 

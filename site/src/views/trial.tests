@@ -43,13 +43,6 @@ test "a double click saves one version" {
   expect tab.count(css(".toast")) == 1 and tab.is_visible("Saved as “Version 1”.")
 }
 
-test "a version that the browser can't keep isn't called saved" {
-  tab = open_plain_wall()
-  tab.set_storage_full(true)
-  tab.click("Save version")
-  expect tab.count(css(".toast[data-kind=success]")) == 0
-}
-
 test "a repair that changes nothing indoors, or both helps and hurts, isn't shown as a success" {
   tab = open_plain_wall()
   tab.type("Humidity slider", "70")

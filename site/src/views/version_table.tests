@@ -64,26 +64,6 @@ test "a deletion that's confirmed late spares a new version that has taken the n
   expect listed(second) == ["Version 1 Showing 18.3 °C 0 0 8.3 W/m The one to beat Open"]
 }
 
-test "a version that the browser couldn't keep is said to be at risk, and can be saved again" {
-  tab = open_plain_wall()
-  tab.set_storage_full(true)
-  enter(tab, "Name for this version", "Mine")
-  expect tab.has_text(css("main"), "will be lost when this page is closed")
-  tab.set_storage_full(false)
-  tab.click("Try again")
-  tab.reload()
-  expect tab.texts(css("tbody strong")) == ["Mine"]
-}
-
-test "versions that can't be read don't vanish without a word" {
-  tab = open_plain_wall()
-  tab.click("Save version")
-  tab.store(:local, "versions", tab.stored(:local, "versions")?.replace("bbb", "b?b"))
-  tab.reload()
-  expect tab.texts(css("tbody strong")) == []
-  expect tab.has_text(css("main"), "can't be read")
-}
-
 test "a version with no indoor surface says so, and has no coldest surface and no flag" {
   tab = open_plain_wall()
   paint(tab, "Brick", (38, 0), (59, 59))

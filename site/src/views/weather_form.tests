@@ -11,6 +11,17 @@ const refusal = "The safety margin has to be a number from 0 to 5 °C."
 
 fn margin_and_coldest(tab: BrowserTab) -> Text { "{tab.value(field)}: {figures(tab)[0]}" }
 
+test "the weather is used as it's typed, and is kept after a reload" {
+  tab = open_plain_wall()
+  enter(tab, "Indoors, °C", "22.5")
+  enter(tab, "Outdoors, °C", "-12")
+  enter(tab, "Humidity in the room, %", "30")
+  tab.reload()
+  tab.click("Your own")
+  expect figures(tab) == ["11.1 °C", "4.0 °C", "0 of 60", "0", "54.7 W/m"]
+  expect tab.is_visible("The wall stays dry")
+}
+
 test "the margin starts at 0, and takes anything from 0 to 5" {
   tab = open_tab("/")
   expect margin_and_coldest(tab) == "0: 7.1 °C"
@@ -101,6 +112,23 @@ test "Outdoors takes the page's own minus sign and a decimal comma, typed or pas
     tab.press("enter")
     expect figures(tab)[0] == coldest and figures(tab)[2] == damp and figures(tab)[4] == heat
   }
+}
+
+test "weather that's impossible or blank is turned down" {
+  tab = open_plain_wall()
+  before = figures(tab)
+  for text in ["0", "101", "55.5", ""] { enter(tab, "Humidity in the room, %", text) }
+  for text in ["-273", "68", ""] { enter(tab, "Indoors, °C", text) }
+  tab.focus("Outdoors, °C")
+  expect figures(tab) == before
+  expect tab.value("Humidity in the room, %") == "55" and tab.value("Indoors, °C") == "20"
+}
+
+test "a temperature in Fahrenheit is answered with the limit" {
+  tab = open_plain_wall()
+  enter(tab, "Indoors, °C", "68")
+  tab.focus("Outdoors, °C")
+  expect tab.is_visible("Indoors has to be a number from −50 to 50 °C.")
 }
 
 test "a temperature that can't be taken is refused with the range, and the last good one stays" {
