@@ -15,6 +15,16 @@ pub fn draw(tab: BrowserTab, sheet: Sheet) {
   tab.store(:local, "drawings", `{"sheets":[["own","` + sheet.text() + `"]]}`)
 }
 
+// This stands for another tab's painting, which a tab that's frozen doesn't hear of.
+pub fn turn_steel_to_timber_unheard(tab: BrowserTab) {
+  tab.store(
+    :local,
+    "drawings",
+    tab.stored(:local, "drawings")?.replace("bsb", "btb"),
+    is_heard: false,
+  )
+}
+
 pub fn enter(tab: BrowserTab, field: Str, text: Str) {
   tab.type(field, text)
   tab.press("enter")

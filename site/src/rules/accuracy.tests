@@ -1,7 +1,7 @@
 // How far the page's 2 cm cells can be from the truth. README.md quotes these figures, so change
 // it with them.
 import ./fine_model { second_opinion }
-import ./helpers { report_on }
+import ./helpers { Solid, report_on }
 import ./junctions { Junction }
 import ./materials { Material }
 import ./sheet { Sheet }
@@ -67,7 +67,6 @@ test "a corner of one material reads colder the thinner it is, and the better it
   expect (coldest_on_page(sheet) - second_opinion(sheet, splits).coldest).is_near(too_warm_by, 0.01)
 }
 
-type Solid = Material where it.is_solid()
 type Thickness = Int where 1 <= it <= 4
 
 // Each board is let into one wall, and they meet only at the tip unless `is_lapped`. The corner is

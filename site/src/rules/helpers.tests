@@ -2,6 +2,7 @@
 import random
 import ./field { Field }
 import ./grid { Block, cell_at, cell_count, cells_where, column_of, row_of, side }
+import ./junctions { Junction }
 import ./materials { Material }
 import ./report { Report, assess }
 import ./sheet { Sheet }
@@ -10,10 +11,20 @@ import ./weather { Weather }
 
 pub const winter = Weather { indoor: 20.0, outdoor: -5.0, humidity: 50 }
 
+pub type Solid = Material where it.is_solid()
+
 // This is 24 cm of brick, with the outdoors on its left. With its films it resists 0.6017 m²·K/W.
 // So in winter it passes 41.55 W/m², or 49.86 W/m, and its indoor surface is at 9.61 °C.
 pub fn brick_wall() -> Sheet {
   Sheet.filled(:room).plus(:outdoors, columns: (0, 9)).plus(:brick, columns: (10, 21))
+}
+
+// Your own has a block on its indoor side, with a hollow in it that opens by a mouth of 8 cm.
+pub fn niche() -> Sheet {
+  Junction.own.as_built()
+    .plus(:brick, columns: (38, 50), rows: (20, 40))
+    .plus(:room, columns: (40, 46), rows: (25, 35))
+    .plus(:room, columns: (47, 50), rows: (29, 32))
 }
 
 // The wall is where `across` times the column plus `down` times the row is from `first` to `last`.

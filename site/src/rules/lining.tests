@@ -1,5 +1,5 @@
 import ./grid { cells_where }
-import ./helpers { brick_wall, sealed_by_hand, speckled }
+import ./helpers { brick_wall, niche, sealed_by_hand, speckled }
 import ./junctions { Junction }
 
 fn fitted(drawing: Sheet, side: Side, thickness: Thickness) -> (Sheet, List<Cell>) {
@@ -61,13 +61,9 @@ test "windows stay clear" {
 }
 
 test "a lining that closes the mouth of a niche doesn't fit, and one that fills the niche does" {
-  niche = Junction.own.as_built()
-    .plus(:brick, columns: (38, 50), rows: (20, 40))
-    .plus(:room, columns: (40, 46), rows: (25, 35))
-    .plus(:room, columns: (47, 50), rows: (29, 32))
-  expect misfits(niche, :inside)
+  expect misfits(niche(), :inside)
     == [(4, :seals_air), (6, :seals_air), (18, :reaches_the_edge), (20, :reaches_the_edge)]
-  expect fitted(niche, :inside, 4).0.at(cell_at(43, 30)) == :insulation
+  expect fitted(niche(), :inside, 4).0.at(cell_at(43, 30)) == :insulation
 }
 
 test "sealed room air is never painted, and is wall even where there's only glass around it" {
@@ -94,7 +90,7 @@ test "a wall of glass takes no lining, and nor does a room that one would fill" 
     == [4, 6, 8, 10, 12, 14, 16, 18, 20].map(it => (it, Misfit.leaves_no_whole_wall))
 }
 
-// This follows the ticket's words, spreading out from each cell of wall and of glass.
+// This follows "The linings" in README.md, spreading out from each cell of wall and of glass.
 fn fit_by_hand(drawing: Sheet, lining: Lining) -> Fit {
   (counted, n) = (sealed_by_hand(drawing), Int(lining.thickness))
   air: Material = if lining.side == :inside { :room } else { :outdoors }

@@ -2,11 +2,9 @@ import random
 import ./balance { Balance }
 import ./field { Field }
 import ./grid { Block, cell_at }
-import ./helpers { conductivity_by_hand, film_by_hand, report_on }
+import ./helpers { Solid, conductivity_by_hand, film_by_hand, report_on, winter }
 import ./materials { Material }
 import ./weather { Weather }
-
-const winter = Weather { indoor: 20.0, outdoor: -5.0, humidity: 50 }
 
 fn solved(sheet: Sheet) -> Field { Field(sheet, winter, solve(sheet)) }
 
@@ -25,7 +23,6 @@ test "a layered wall matches the sum of its resistances, upright or lying down" 
   expect solved(lying).on_edge(cell_at(0, 21), :down).is_near(-5.0 + flux * 0.04, 1e-8)
 }
 
-type Solid = Material where it.is_solid()
 type Thickness = Int where 1 <= it <= 9
 type Layers = List<(Solid, Thickness)> where 1 <= it.size <= 6
 

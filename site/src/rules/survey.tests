@@ -1,5 +1,5 @@
 import ./grid { Block, cell_at }
-import ./helpers { brick_wall, report_on, winter }
+import ./helpers { brick_wall, niche, report_on, winter }
 import ./junctions { Junction }
 import ./lining { Thickness }
 import ./solver { solve }
@@ -54,12 +54,8 @@ test "a thin lining is named even though every thicker one is damp" {
 }
 
 test "the answer can lie beyond linings that don't fit" {
-  niche = Junction.own.as_built()
-    .plus(:brick, columns: (38, 50), rows: (20, 40))
-    .plus(:room, columns: (40, 46), rows: (25, 35))
-    .plus(:room, columns: (47, 50), rows: (29, 32))
-  expect answers(niche, 55)[..3] == ["needs none", "8 cm", "needs none"]
-  expect tried(niche, cold_night, :inside, 1).report.moldy().size == 8
+  expect answers(niche(), 55)[..3] == ["needs none", "8 cm", "needs none"]
+  expect tried(niche(), cold_night, :inside, 1).report.moldy().size == 8
 }
 
 test "a lining that doesn't settle is passed over" {

@@ -1,5 +1,5 @@
 import test_tabs { BrowserTab, css, open_tab }
-import ../steps { shape_of }
+import ../steps { shape_of, turn_steel_to_timber_unheard }
 
 with test_tabs
 
@@ -30,16 +30,6 @@ test "another tab ends this one's stroke and Undo on the junction that it paints
     for key in ["space", "ctrl+z", "ctrl+z"] { tab.press(key) }
     expect shape_of(tab, "gap") == ""
   }
-}
-
-// This stands for another tab's painting, which a tab that's frozen doesn't hear of.
-fn turn_steel_to_timber_unheard(tab: BrowserTab) {
-  tab.store(
-    :local,
-    "drawings",
-    tab.stored(:local, "drawings")?.replace("bsb", "btb"),
-    is_heard: false,
-  )
 }
 
 test "a stroke in a tab that has missed another's painting doesn't erase it" {

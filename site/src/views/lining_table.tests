@@ -1,6 +1,7 @@
 import test_tabs { css, open_tab, wait }
+import ../rules/helpers { niche }
 import ../steps {
-  answers, enter, figures, find_linings, linings, open_plain_wall, paint, set_margin, worded,
+  answers, draw, enter, figures, find_linings, linings, open_plain_wall, paint, set_margin, worded,
 }
 
 with test_tabs
@@ -48,9 +49,7 @@ test "the Window's linings aren't flattered" {
 test "a lining that seals a niche says so, and with no versions there are no verdicts" {
   set_time_limit(120s)
   tab = open_plain_wall()
-  paint(tab, "Brick", (38, 20), (50, 40))
-  paint(tab, "Room air", (40, 25), (46, 35))
-  paint(tab, "Room air", (47, 29), (50, 32))
+  draw(tab, niche())
   find_linings(tab)
   expect answers(tab)[..2] == worded(["needs none", "8"])
   expect linings(tab)[1..3] == [

@@ -1,6 +1,7 @@
 import test_tabs { BrowserTab, css, open_tab, wait }
 import ../steps {
-  answers, figures, find_linings, linings, open_plain_wall, paint, set_margin, shape_of, worded,
+  answers, figures, find_linings, linings, open_plain_wall, paint, set_margin, shape_of,
+  turn_steel_to_timber_unheard, worded,
 }
 
 with test_tabs
@@ -141,8 +142,7 @@ test "trying a lining doesn't erase painting that this tab has missed" {
   tab = open_plain_wall()
   paint(tab, "Steel", (30, 30), (30, 30))
   find_linings(tab)
-  repainted = tab.stored(:local, "drawings")?.replace("bsb", "btb")
-  tab.store(:local, "drawings", repainted, is_heard: false)
+  turn_steel_to_timber_unheard(tab)
   tab.click("Try outside 2 cm, against dew and mold")
   expect shape_of(tab, "timber") == "M30 30H31v1H30z" and shape_of(tab, "insulation") == ""
   expect tab.count(css(".toast")) == 0
