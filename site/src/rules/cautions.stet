@@ -1,6 +1,7 @@
 // What in a drawing can make a whole wall read warmer than it is. None of this changes a figure.
 import ./grid { Cell, Direction, Line, cell_at, side }
 import ./pockets { as_counted }
+import ./report { Report }
 import ./sheet { Sheet }
 import ./walks { Turn }
 
@@ -12,6 +13,11 @@ pub const longest_step = 5
 
 // A wall that just crosses the picture's edge is taken to be at most this many cells thick.
 pub const thickest_wall = 40
+
+// Only a whole wall that's settled is cautioned about, since no other's figures can be relied on.
+pub fn can_get_cautions(settled: Report?) -> Bool {
+  settled is some(report) and report.flaw() is none
+}
 
 pub fn cautions_for(drawing: Sheet) -> List<Caution> {
   // It's given just when a side has more than 80 cm in a row that's neither of the two airs.

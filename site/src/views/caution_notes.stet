@@ -1,8 +1,6 @@
 // Cautions that a drawing can read too warm, as sentences or as badges.
-import ../rules/cautions { Caution }
-import ../rules/report { Report }
+import ../rules/cautions { Caution, cautions_for }
 import ../rules/sheet { Sheet }
-import ../state/results
 
 table explain(caution: Caution) -> Str {
   :slants          => "A slanting wall can read too warm. Draw it upright, or set a safety margin."
@@ -21,10 +19,10 @@ pub view Cautions(cautions: [Caution]) {
 }
 
 // These are only worked out while they're showing, since there may be many versions.
-pub view CautionBadges(drawing: Sheet, settled: Report?) {
-  live checked = results.caution_check(drawing, settled)
+pub view CautionBadges(drawing: Sheet) {
+  live found = cautions_for(drawing)
 
-  for caution in @checked.cautions {
+  for caution in @found {
     <span class="badge warning" data-tip={explain(caution)}>{title(caution)}</span>
   }
 }

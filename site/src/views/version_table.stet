@@ -4,6 +4,7 @@ import icons { Icon }
 import extra/data_table { column }
 import widgets/dialog
 import widgets/toasts
+import ../rules/cautions { can_get_cautions }
 import ../rules/comparison { Verdict }
 import ../rules/grid { side }
 import ../rules/report { Flaw, Report }
@@ -63,7 +64,9 @@ view Entry(row: Row, field: Str) {
       <span class="words">
         <strong>{row.name}</strong>
         if version.sheet == wall.sheet { <span class="badge">"Showing"</span> }
-        <CautionBadges drawing={version.sheet} settled={versions.reports[row.position]}/>
+        if can_get_cautions(versions.reports[row.position]) {
+          <CautionBadges drawing={version.sheet}/>
+        }
       </span>
     </span>
     "verdict" => {
