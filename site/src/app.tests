@@ -1,6 +1,37 @@
 import test_tabs { css, open_tab }
+import ./steps { answers, enter, figures, find_linings, worded }
 
 with test_tabs
+
+test "README.md's example runs as it's shown" {
+  set_time_limit(120s)
+  tab = open_tab("/")
+  expect tab.is_visible("Damp on 24 cells")
+  expect figures(tab) == ["7.1 °C", "10.7 °C", "24 of 70", "46", "52.2 W/m"]
+
+  tab.click("Patch in the corner")
+  expect figures(tab)[4] == "39.6 W/m"
+  expect tab.texts(css(".verdict > *")) == [
+    "Moves the cold spot",
+    "The coldest spot is 22 cm from where it was, and stays at 7.1 °C. The count of damp cells goes from 24 to 26.",
+  ]
+
+  tab.click("Undo")
+  find_linings(tab)
+  expect answers(tab) == worded(["4", "10", "2", "6"])
+  expect tab.texts(css(".answers > :first-child .badge"))
+    == ["Needs a vapor barrier", "Needs a vapor barrier"]
+
+  tab.click("Try outside 6 cm, against dew and mold")
+  expect tab.is_visible("The wall stays dry")
+    and tab.texts(css(".verdict .badge")) == ["Stops the dew"]
+  expect figures(tab) == ["14.8 °C", "10.7 °C", "0 of 70", "0", "18.6 W/m"]
+
+  enter(tab, "Name for this version", "6 cm outside")
+  enter(tab, "Safety margin, °C", "1")
+  expect tab.is_visible("No dew, but mold may grow") and figures(tab)[0] == "13.8 °C"
+  expect tab.texts(css(".versions tbody strong"))[3] == "6 cm outside"
+}
 
 test "each tab draws its own junction" {
   tab = open_tab("/")
